@@ -1,0 +1,97 @@
+// Finds the stretches of a list that repeat, in O(n log n) time however long their units are.
+//
+// This is Main and Lorentz's method: find the runs that cross the middle of the list, and then do
+// the same in each half.
+
+// A stretch in which each id equals the one `unit` places after it. Its last repetition may be cut
+// short.
+pub data Run { start: Size, end: Size, unit: Size }
+
+// The number of whole repetitions.
+pub fn Run.count(self) -> Int { (@end - @start) / @unit }
+
+// Returns each run that has two or more repetitions of at most `max_unit` ids, and can't be made
+// longer at either end. They're in no particular order. `a a a a` is a run of `a` and one of `a a`,
+// but even so there are fewer than two runs for each id.
+pub fn find_runs(ids: [Size], max_unit: Int) -> List<Run> {
+  var search = Search { ids, reversed: ids.reversed(), max_unit }
+  search.add_runs_within(0, ids.size)
+  take search.found
+}
+
+type Search { ids: [Size], reversed: List<Size>, max_unit: Int, found: List<Run> = [] }
+
+fn Search.add_runs_within(edit self, low: Size, high: Size) {
+  if high - low < 2 { return }
+  middle = low + (high - low) / 2
+  @add_runs_across(low, middle, high)
+  @add_runs_within(low, middle)
+  @add_runs_within(middle, high)
+}
+
+// Adds the runs within `low..high` that have ids on both sides of `middle`. Each has a whole unit
+// that starts or ends there, so it's found by how far the ids match, ahead and behind, at `middle`
+// and one unit away from it.
+fn Search.add_runs_across(edit self, low: Size, middle: Size, high: Size) {
+  size = @ids.size
+  left_reach = min(@max_unit, middle - low)
+  right_reach = min(@max_unit, high - middle)
+  ahead = Pattern.new(@ids[middle..high], @max_unit)
+  behind = Pattern.new(@reversed[size - middle..size - low], @max_unit)
+  ahead_of_left = ahead.matches_in(@ids[middle - left_reach..high], left_reach)
+  behind_right = behind.matches_in(@reversed[size - middle - right_reach..size - low], right_reach)
+
+  for unit in 1..=right_reach {
+    start = middle - behind_right[right_reach - unit]
+    run = Run { start, end: middle + unit + ahead.overlaps[unit], unit }
+    if start < middle and is_whole_run(@ids, run) { @found.push(run) }
+  }
+
+  for unit in 1..=left_reach {
+    end = middle + ahead_of_left[left_reach - unit]
+    run = Run { start: middle - unit - behind.overlaps[unit], end, unit }
+
+    // One that also has a whole unit after the middle was added above.
+    if middle < end < middle + unit and is_whole_run(@ids, run) { @found.push(run) }
+  }
+}
+
+// Whether a run repeats, and stops at both ends. One that goes on beyond the part being searched
+// crosses the middle of a larger part, and is found there.
+fn is_whole_run(ids: [Size], run: Run) -> Bool {
+  run.end - run.start >= 2 * run.unit
+    and (run.start == 0 or ids[run.start - 1] != ids[run.start - 1 + run.unit])
+    and (run.end == ids.size or ids[run.end] != ids[run.end - run.unit])
+}
+
+// Some ids, prepared for the Z algorithm. `overlaps[shift]` is the length of the prefix that `ids`
+// and `ids[shift..]` share.
+type Pattern { ids: [Size], overlaps: List<Size> }
+
+fn Pattern.new(ids: [Size], max_shift: Int) -> Pattern {
+  var overlaps = List<Size>.filled(min(max_shift, ids.size) + 1, ids.size), known = Match {}
+  for shift in 1..overlaps.size { overlaps[shift] = known.advance(ids, overlaps, ids, shift) }
+  Pattern { ids, overlaps }
+}
+
+// Returns how much of the pattern appears at each of the first `count` positions of `text`. `count`
+// can be at most the pattern's `max_shift`.
+fn Pattern.matches_in(self, text: [Size], count: Size) -> List<Size> {
+  var known = Match {}
+  List.filled_by(count, at => known.advance(@ids, @overlaps, text, at))
+}
+
+// A part of a text that's known to equal the start of a pattern.
+type Match { start: Size = 0, end: Size = 0 }
+
+// Returns how much of the pattern appears in the text at `at`, and keeps whichever match reaches
+// further. The ids inside the known match aren't compared again, which makes a whole pass linear.
+fn Match.advance(edit self, pattern: [Size], overlaps: [Size], text: [Size], at: Size) -> Size {
+  var size = if at < @end { min(overlaps[at - @start], @end - at) } else { 0 }
+  while size < pattern.size and at + size < text.size and pattern[size] == text[at + size] {
+    size += 1
+  }
+
+  if at + size > @end { self = Match { start: at, end: at + size } }
+  size
+}
