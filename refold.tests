@@ -1,0 +1,116 @@
+import ./model { is_repetition, plain_outline }
+import ./samples { Steps, all_words, grown_word }
+
+type SmallLimit = Int where 0 <= it <= 5
+
+fn fold_word(word: Str, max_block: Limit = 99, min_count: Limit = 2) -> Outline {
+  fold(word.bytes, letter => letter, max_block, min_count)
+}
+
+// Writes entries as the model does.
+fn written(word: Str, entries: [Entry]) -> Text {
+  var text = ""
+  for entry in entries {
+    match entry {
+      :item(at) => text.add(word[at..at + 1])
+      :block(block) => text.add("{block.count}({written(word, block.body)})")
+    }
+  }
+
+  text
+}
+
+fn folded(word: Str, max_block: Limit = 99, min_count: Limit = 2) -> Text {
+  written(word, fold_word(word, max_block, min_count).entries)
+}
+
+test folded {
+  "", 9, 2                   => ""
+  "a", 9, 2                  => "a"
+  "xabcabcabcy", 9, 2        => "x3(abc)y"
+  "abcabcab", 9, 2           => "2(abc)ab"
+  "aaabaaab", 9, 2           => "2(3(a)b)"
+  "aaabaaabcaaabaaabc", 9, 2 => "2(2(3(a)b)c)"
+  "aaabaaabcaaabaaabc", 8, 2 => "2(3(a)b)c2(3(a)b)c"
+  "aaabaaabcaaabaaabc", 9, 3 => "3(a)b3(a)bc3(a)b3(a)bc"
+  "ababcababcababc", 9, 3    => "3(ababc)"
+  "aaaa", 0, 2               => "aaaa"
+  "abcdabab", 9, 0           => "abcd2(ab)"
+}
+
+test "the limits may be as large as an Int" {
+  expect folded("abab", Int.max_value()) == "2(ab)"
+  expect folded("abab", Int.max_value(), Int.max_value()) == "abab"
+}
+
+test "a block is tied to its original positions" {
+  [:item(0), :block(outer), :item(11)] = fold_word("xbaaacbaaacy").entries else panic("no block")
+  expect (outer.start, outer.unit, outer.count, outer.end()) == (1, 5, 2, 11)
+  [:item(1), :block(inner), :item(5)] = outer.body else panic("no inner block")
+  expect (inner.start, inner.unit, inner.count, inner.end()) == (2, 1, 3, 5)
+  expect inner.body == [:item(2)]
+}
+
+test "a key can leave out a timestamp" {
+  lines = ["01 start", "02 ping", "03 pong", "04 ping", "05 pong", "06 stop"]
+  expect fold(lines, line => line[3..], 4).expand() == [0, 1, 2, 1, 2, 5]
+  expect fold(lines, line => line, 4).expand() == [0, 1, 2, 3, 4, 5]
+}
+
+data NotANumber {}
+
+test "a key's failure reaches the caller" {
+  expect fold(["1", "x"], text => text.to_int() else fail NotANumber {}, 4) fails NotANumber {}
+}
+
+// Checks the rules one by one, with no help from the model's search.
+fn expect_rules(word: Str, max_block: Limit, min_count: Limit) {
+  result = fold_word(word, max_block, min_count)
+  expect result.size == word.size
+  expect result.expand().map(at => word[at]) == word.bytes
+  for block in blocks_in(result.entries) {
+    expect block.count >= min_count and block.unit <= max_block
+    expect 1 + lines_in(block.body) < block.count * lines_in(block.body)
+    expect not is_repetition(word[block.start..block.start + block.unit])
+  }
+}
+
+fn blocks_in(entries: [Entry]) -> List<Block> {
+  var blocks = List<Block>()
+  for entry in entries {
+    if entry is :block(block) {
+      blocks.push(block)
+      blocks.append(blocks_in(block.body))
+    }
+  }
+
+  blocks
+}
+
+fn lines_in(entries: [Entry]) -> Int {
+  entries.sum(entry => if entry is :block(block) { 1 + lines_in(block.body) } else { 1 })
+}
+
+fn expect_like_model(word: Str, max_block: Limit, min_count: Limit) {
+  expect (word, folded(word, max_block, min_count))
+    == (word, plain_outline(word, max_block, min_count))
+  expect_rules(word, max_block, min_count)
+}
+
+test "every short word folds as the model says" {
+  (letters, size) = each(("ab", 7), ("ab", 12), ("abc", 7))
+  (max_block, min_count) = each((99, 2), (99, 3), (2, 2))
+  for word in all_words(letters, size) { expect_like_model(word, max_block, min_count) }
+}
+
+test "a long word folds as the model says" (steps: Steps, max_block: u8, min_count: SmallLimit) {
+  word = grown_word(steps)
+  expect_like_model(word, max_block, min_count)
+  expect_like_model(word, word.size, 2)
+}
+
+test "a Fibonacci word, whose repeats overlap at every scale, folds as the model says" {
+  var shorter = "a", word = "ab"
+  while word.size < 300 { word = word + replace(edit shorter, word) }
+  expect_like_model(word, each(3, 20, 999), each(2, 3))
+}
