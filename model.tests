@@ -1,11 +1,13 @@
 // A slow, plain folder, written from the words of SPEC.md and NOTES.md. It shares no code with the
-// package. Each letter is an item, and a block is written as in `3(ab)`.
+// package. Each letter is an item, and a block is written as in `3(ab)`. A capital is important,
+// and has the same key as its small letter.
 
 pub fn plain_outline(word: Str, max_block: Int, min_count: Int) -> Text {
   var best_saving = 0, best = (0, 0, 0)
   for start in 0..word.size {
     for unit in 1..=min(max_block, word.size - start) {
       block = word[start..start + unit]
+      if block != block.lower_ascii() { break }
       var count = 1
       while word[start + count * unit..].starts_with(block) { count += 1 }
       saving = unit * count - (1 + unit)

@@ -17,19 +17,33 @@ pub type Limit = Int where it >= 0
 // A block has at most `max_block` items and at least `min_count` repetitions, and takes fewer lines
 // than they would. The repeats that save the most lines are folded first, and then each block is
 // searched for more. It takes O(n log n) time, even if `max_block` is `items.size`.
+//
+// An item for which `is_important` returns true is never in a block, so it splits any repeat that
+// it's part of. Its key isn't asked for.
 pub fn fold<T, K: Key + Copy, E>(
   items: [T],
   key: fn(T) -> K fails E,
   max_block: Limit,
   min_count: Limit = 2,
+  is_important: fn(T) -> Bool = is_never_important,
 ) -> Outline fails E {
-  outline.outline_of(ids_of(items, key), Limits { max_block, min_count })
+  outline.outline_of(ids_of(items, key, is_important), Limits { max_block, min_count })
 }
 
+// The default for `is_important`.
+pub fn is_never_important<T>(_item: T) -> Bool { false }
+
 // Numbers each item by the position of the first one with its key, so that the search only has to
-// compare integers.
-fn ids_of<T, K: Key + Copy, E>(items: [T], key: fn(T) -> K fails E) -> List<Size> fails E {
+// compare integers. An important item shares its number with no other, so it can't repeat.
+fn ids_of<T, K: Key + Copy, E>(
+  items: [T],
+  key: fn(T) -> K fails E,
+  is_important: fn(T) -> Bool,
+) -> List<Size> fails E {
   var first_with = Map<K, Size>(), ids = List<Size>()
-  for at, item in items { ids.push(first_with.get_or_insert(key(item), at)) }
+  for at, item in items {
+    ids.push(if is_important(item) { at } else { first_with.get_or_insert(key(item), at) })
+  }
+
   ids
 }

@@ -4,8 +4,10 @@ import ./samples { Steps, all_words, grown_word }
 type SmallLimit = Int where 0 <= it <= 5
 
 fn fold_word(word: Str, max_block: Limit = 99, min_count: Limit = 2) -> Outline {
-  fold(word.bytes, letter => letter, max_block, min_count)
+  fold(word.bytes, letter => letter.lower_ascii(), max_block, min_count, is_capital)
 }
+
+fn is_capital(letter: u8) -> Bool { letter is 'A'..='Z' }
 
 // Writes entries as the model does.
 fn written(word: Str, entries: [Entry]) -> Text {
@@ -38,6 +40,15 @@ test folded {
   "abcdabab", 9, 0           => "abcd2(ab)"
 }
 
+test "an important item is never in a block" {
+  expect folded("AAAA") == "AAAA"
+  expect folded("AbAbAb") == "AbAbAb"
+  expect folded("Aaaa") == "A3(a)"
+  expect folded("aaaA") == "3(a)A"
+  expect folded("abababAbabab") == "3(ab)A2(ba)b"
+  expect folded("aaaBaaaB") == "3(a)B3(a)B"
+}
+
 test "the limits may be as large as an Int" {
   expect folded("abab", Int.max_value()) == "2(ab)"
   expect folded("abab", Int.max_value(), Int.max_value()) == "abab"
@@ -67,11 +78,12 @@ test "a key's failure reaches the caller" {
 fn expect_rules(word: Str, max_block: Limit, min_count: Limit) {
   result = fold_word(word, max_block, min_count)
   expect result.size == word.size
-  expect result.expand().map(at => word[at]) == word.bytes
+  expect result.expand().map(at => word[at].lower_ascii()) == word.lower_ascii().bytes
   for block in blocks_in(result.entries) {
     expect block.count >= min_count and block.unit <= max_block
     expect 1 + lines_in(block.body) < block.count * lines_in(block.body)
     expect not is_repetition(word[block.start..block.start + block.unit])
+    expect not word.bytes[block.start..block.end()].any(is_capital)
   }
 }
 
@@ -98,7 +110,7 @@ fn expect_like_model(word: Str, max_block: Limit, min_count: Limit) {
 }
 
 test "every short word folds as the model says" {
-  (letters, size) = each(("ab", 7), ("ab", 12), ("abc", 7))
+  (letters, size) = each(("ab", 7), ("ab", 12), ("abc", 7), ("abA", 7))
   (max_block, min_count) = each((99, 2), (99, 3), (2, 2))
   for word in all_words(letters, size) { expect_like_model(word, max_block, min_count) }
 }

@@ -14,7 +14,7 @@ pub fn all_words(letters: Str, size: Size) -> List<Text> {
 }
 
 // Random letters seldom repeat, so a generated word is grown by steps that repeat its end.
-pub type Step = a | b | c | repeat(Tail, Extra)
+pub type Step = a | b | c | important_a | repeat(Tail, Extra)
 pub type Tail = Int where 1 <= it <= 12
 pub type Extra = Int where 1 <= it <= 24
 pub type Steps = List<Step> where it.size <= 14
@@ -26,6 +26,7 @@ pub fn grown_word(steps: Steps) -> Text {
       :a => word.add("a")
       :b => word.add("b")
       :c => word.add("c")
+      :important_a => word.add("A")
       :repeat(tail, extra) => if not word.is_empty() {
         unit = min(tail, word.size)
         for _ in 0..extra { word.push(word[word.size - unit]) }
