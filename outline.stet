@@ -20,8 +20,43 @@ pub type Outline { pub readonly size: Size, pub readonly entries: List<Entry> }
 Block is Equal
 Outline is Equal
 
+// The position of an entry's first item.
+pub fn Entry.start(self) -> Size {
+  match self {
+    :item(at) => at
+    :block(block) => block.start
+  }
+}
+
+// The position after an entry's last item.
+pub fn Entry.end(self) -> Size {
+  match self {
+    :item(at) => at + 1
+    :block(block) => block.end()
+  }
+}
+
 // The position after the last repetition.
 pub fn Block.end(self) -> Size { @start + @unit * @count }
+
+// Returns the outline of one repetition, counting from 0, as a viewer needs when a fold is opened.
+// It's the body, with that repetition's positions.
+pub fn Block.repetition(self, index: Size) -> List<Entry> {
+  require index < @count
+
+  shifted(@body, index * @unit)
+}
+
+fn shifted(entries: [Entry], distance: Size) -> List<Entry> {
+  entries.map(entry => match entry {
+    :item(at) => Entry.item(at + distance)
+    :block(block) => Entry.block(Block {
+      ..block,
+      start: block.start + distance,
+      body: shifted(block.body, distance),
+    })
+  })
+}
 
 // Returns the outline of some ids, in which equal ids stand for items that may be folded together.
 pub fn outline_of(ids: [Size], limits: Limits) -> Outline {
@@ -62,4 +97,24 @@ fn add_expansion(edit shown: List<Size>, entries: [Entry]) {
       }
     }
   }
+}
+
+// Returns, in order, every original position that's shown by the same line as `position`. For an
+// item in a block, that's one in each repetition of each block around it.
+pub fn Outline.positions_of(self, position: Size) -> List<Size> {
+  require position < @size
+
+  positions_in(@entries, position)
+}
+
+fn positions_in(entries: [Entry], position: Size) -> List<Size> {
+  holder = entries.partition_point(entry => entry.end() <= position)
+  :block(block) = entries[holder] else return [position]
+  in_first = positions_in(block.body, block.start + (position - block.start) % block.unit)
+  var positions = List<Size>()
+  for index in 0..block.count {
+    for at in in_first { positions.push(at + index * block.unit) }
+  }
+
+  positions
 }

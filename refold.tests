@@ -62,6 +62,22 @@ test "a block is tied to its original positions" {
   expect inner.body == [:item(2)]
 }
 
+test "a line leads to each item that it stands for" {
+  result = fold_word("xbaaacbaaacy")
+  expect result.entries.map(entry => (entry.start(), entry.end())) == [(0, 1), (1, 11), (11, 12)]
+  expect result.positions_of(0) == [0]
+  expect result.positions_of(1) == [1, 6]
+  expect result.positions_of(each(2, 4, 8)) == [2, 3, 4, 7, 8, 9]
+  expect result.positions_of(11) == [11]
+}
+
+test "a repetition can be opened, and so can the blocks inside it" {
+  [_, :block(outer), _] = fold_word("xbaaacbaaacy").entries else panic("no block")
+  expect outer.repetition(0) == outer.body
+  [:item(6), :block(inner), :item(10)] = outer.repetition(1) else panic("not the second one")
+  expect inner.repetition(2) == [:item(9)]
+}
+
 test "a key can leave out a timestamp" {
   lines = ["01 start", "02 ping", "03 pong", "04 ping", "05 pong", "06 stop"]
   expect fold(lines, line => line[3..], 4).expand() == [0, 1, 2, 1, 2, 5]
@@ -79,12 +95,37 @@ fn expect_rules(word: Str, max_block: Limit, min_count: Limit) {
   result = fold_word(word, max_block, min_count)
   expect result.size == word.size
   expect result.expand().map(at => word[at].lower_ascii()) == word.lower_ascii().bytes
+  expect_all_reachable(result)
   for block in blocks_in(result.entries) {
     expect block.count >= min_count and block.unit <= max_block
     expect 1 + lines_in(block.body) < block.count * lines_in(block.body)
     expect not is_repetition(word[block.start..block.start + block.unit])
     expect not word.bytes[block.start..block.end()].any(is_capital)
   }
+}
+
+fn expect_all_reachable(result: Outline) {
+  everything = List.filled_by(result.size, at => Size(at))
+  expect opened(result.entries) == everything
+  shown = result.expand()
+  for at in everything {
+    expect result.positions_of(at) == everything.filter(other => shown[other] == shown[at])
+  }
+}
+
+// The positions that a user gets to by opening every fold.
+fn opened(entries: [Entry]) -> List<Size> {
+  var positions = List<Size>()
+  for entry in entries {
+    match entry {
+      :item(at) => positions.push(at)
+      :block(block) => for index in 0..block.count {
+        positions.append(opened(block.repetition(index)))
+      }
+    }
+  }
+
+  positions
 }
 
 fn blocks_in(entries: [Entry]) -> List<Block> {
