@@ -118,3 +118,25 @@ fn positions_in(entries: [Entry], position: Size) -> List<Size> {
 
   positions
 }
+
+// Returns the outline as text, with a line for each item and each block's count. `label` gives the
+// text of the item at a position. A label of several lines has each of them indented.
+pub fn Outline.render(self, label: fn(Size) -> Text) -> Text {
+  var text = ""
+  add_lines(edit text, @entries, "", label)
+  text
+}
+
+fn add_lines(edit text: Text, entries: [Entry], margin: Str, label: fn(Size) -> Text) {
+  for entry in entries {
+    match entry {
+      :item(at) => for line in label(at).trim_suffix("\n").split('\n') {
+        text.add("{margin}{line}\n")
+      }
+      :block(block) => {
+        text.add("{margin}{block.count} times:\n")
+        add_lines(edit text, block.body, "{margin}| ", label)
+      }
+    }
+  }
+}

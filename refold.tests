@@ -167,3 +167,17 @@ test "a Fibonacci word, whose repeats overlap at every scale, folds as the model
   while word.size < 300 { word = word + replace(edit shorter, word) }
   expect_like_model(word, each(3, 20, 999), each(2, 3))
 }
+
+test "an outline is rendered with a margin for each block" {
+  word = "xbaaacbaaacy"
+  expect fold_word(word).render(at => "{word[at..at + 1]}{at}")
+    == "x0\n2 times:\n| b1\n| 3 times:\n| | a2\n| c5\ny11\n"
+  expect fold_word("").render(_ => "unused") == ""
+}
+
+test "a label keeps its margin, however many lines it has" {
+  result = fold_word("aaa")
+  expect result.render(_ => "") == "3 times:\n| \n"
+  expect result.render(_ => "one\n") == "3 times:\n| one\n"
+  expect result.render(_ => "one\ntwo") == "3 times:\n| one\n| two\n"
+}
