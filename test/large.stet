@@ -1,0 +1,62 @@
+// Folds a million items of each shape that's hard for a search, with no limit on a block's size. A
+// search that had become quadratic would take hours.
+
+import random
+import refold
+
+const size = 1_000_000
+
+type Shape =
+  | constant
+  | three_calls
+  | distinct
+  | coin_flips
+  | fibonacci
+  | mirrored
+  | growing
+  | nested
+
+fn items_of(shape: Shape) -> List<Int> {
+  var items = List<Int>(), rng = random.new(1)
+  match shape {
+    :constant => items = List.filled(size, 0)
+    :three_calls => items = List.filled_by(size, at => at % 3)
+    :distinct => items = List.filled_by(size, at => at)
+    :coin_flips => items = List.filled_by(size, _ => rng.below(2))
+
+    // Nearly as many runs as items.
+    :fibonacci => {
+      var shorter: List<Int> = [0]
+      items = [0, 1]
+      while items.size < size { items.append(replace(edit shorter, copy items)) }
+    }
+
+    // A quarter of a million long runs, which all cross the middle.
+    :mirrored =>
+      items = List.filled_by(size, at => if at <= size / 2 { at % 2 } else { 1 - at % 2 })
+
+    // Long stretches that almost repeat.
+    :growing => for length in 1..=(2 * size).isqrt() + 1 {
+      items.grow_by(length, 0)
+      items.push(1)
+    }
+
+    // Blocks inside blocks, as deep as they can go.
+    :nested => while items.size < size { items.append(items + [items.size]) }
+  }
+
+  items.truncate(size)
+  items
+}
+
+fn main() {
+  for shape in Shape.all {
+    items = items_of(shape)
+    began = Clock.monotonic()
+    outline = refold.fold(items, item => item, max_block: items.size)
+    elapsed = Clock.monotonic() - began
+    if outline.expand().map(at => items[at]) != items { panic("{shape.name} expands wrongly") }
+    lines = outline.render(at => "{items[at]}").count("\n")
+    Console.print("{shape.name}: {items.size} items in {lines} lines, {elapsed.ms()} ms")
+  }
+}
