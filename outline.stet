@@ -1,6 +1,7 @@
 // The outline that folding gives. It holds positions in the caller's list, and no items.
 
-import ./choice { Limits, choose_repeats }
+import ./choice { Limits, Repeat, choose_repeats }
+import ./rules { is_foldable, may_fold }
 
 // A single item, by its position, or a counted block.
 pub type Entry = item(Size) | block(Block)
@@ -13,9 +14,11 @@ pub type Block {
   pub readonly count: Size,
   pub readonly body: List<Entry>,
 }
+  claim @unit >= 1 and @count >= 2 and tiles(@body, @start, @start + @unit)
 
 // The outline of a list that has `size` items.
 pub type Outline { pub readonly size: Size, pub readonly entries: List<Entry> }
+  claim tiles(@entries, 0, @size)
 
 Block is Equal
 Outline is Equal
@@ -43,40 +46,86 @@ pub fn Block.end(self) -> Size { @start + @unit * @count }
 // It's the body, with that repetition's positions.
 pub fn Block.repetition(self, index: Size) -> List<Entry> {
   require index < @count
+  claim tiles(result, @start + index * @unit, @start + (index + 1) * @unit)
 
   shifted(@body, index * @unit)
 }
 
 fn shifted(entries: [Entry], distance: Size) -> List<Entry> {
-  entries.map(entry => match entry {
-    :item(at) => Entry.item(at + distance)
-    :block(block) => Entry.block(Block {
-      ..block,
-      start: block.start + distance,
-      body: shifted(block.body, distance),
-    })
-  })
+  claim result.size == entries.size
+  claim every i, entry in entries {
+    start_of(result[i]) == start_of(entry) + distance
+      and end_of(result[i]) == end_of(entry) + distance
+  }
+
+  var moved = List<Entry>()
+  for entry in entries {
+    match entry {
+      :item(at) => moved.push(:item(at + distance))
+      :block(block) => {
+        body = shifted(block.body, distance)
+        moved.push(:block(Block { ..block, start: block.start + distance, body }))
+      }
+    }
+  }
+
+  moved
 }
 
 // Returns the outline of some ids, in which equal ids stand for items that may be folded together.
 pub fn outline_of(ids: [Size], limits: Limits) -> Outline {
+  claim result.size == ids.size and obeys_rules(result.entries, ids, limits)
+
   Outline { size: ids.size, entries: entries_of(ids, 0, ids.size, limits) }
 }
 
-// A body is at most half as long as its block, so this recursion is shallow, and all the searches
-// inside blocks take no longer than the first one.
+// A body is at most half as long as its block, so all the searches inside blocks together take no
+// longer than the first one.
 fn entries_of(ids: [Size], start: Size, end: Size, limits: Limits) -> List<Entry> {
+  proved require start <= end
+  claim tiles(result, start, end) and obeys_rules(result, ids, limits)
+
   var entries = List<Entry>(), next = start
-  for repeat in choose_repeats(ids[start..end], limits) {
-    first = start + repeat.start
-    for at in next..first { entries.push(:item(at)) }
-    body = entries_of(ids, first, first + repeat.unit, limits)
-    entries.push(:block(Block { start: first, unit: repeat.unit, count: repeat.count, body }))
-    next = start + repeat.end()
+  for chosen in choose_repeats(ids[start..end], limits) {
+    invariant start <= next <= end
+    invariant tiles(entries, start, next) and obeys_rules(entries, ids, limits)
+
+    repeat = Repeat { ..chosen, start: start + chosen.start }
+    if repeat.start < next or repeat.end() > end or not is_foldable(ids, repeat, limits) {
+      panic("the search chose a repeat that can't be folded")
+    }
+
+    add_items(edit entries, next, repeat.start)
+    prove tiles(entries, start, repeat.start) and obeys_rules(entries, ids, limits)
+
+    // allow(may-not-terminate): each level is at most half as long as the one above
+    body = entries_of(ids, repeat.start, repeat.start + repeat.unit, limits)
+    entries.push(:block(Block {
+      start: repeat.start,
+      unit: repeat.unit,
+      count: repeat.count,
+      body,
+    }))
+
+    next = repeat.end()
   }
 
-  for at in next..end { entries.push(:item(at)) }
+  add_items(edit entries, next, end)
   entries
+}
+
+fn add_items(edit entries: List<Entry>, start: Size, end: Size) {
+  proved require start <= end
+  claim entries.size == old entries.size + end - start
+  claim every i, entry in entries {
+    if i < old entries.size {
+      entry == (old entries)[i]
+    } else {
+      entry is :item(at) and at == start + i - old entries.size
+    }
+  }
+
+  for at in start..end { entries.push(:item(at)) }
 }
 
 // Writes every block out in full. For each original position, the result has the position of the
@@ -137,6 +186,40 @@ fn add_lines(edit text: Text, entries: [Entry], margin: Str, label: fn(Size) -> 
         text.add("{margin}{block.count} times:\n")
         add_lines(edit text, block.body, "{margin}| ", label)
       }
+    }
+  }
+}
+
+// The claims above are written in terms of these definitions.
+
+pub spec fn start_of(entry: Entry) -> Int {
+  match entry {
+    :item(at) => at
+    :block(block) => block.start
+  }
+}
+
+pub spec fn end_of(entry: Entry) -> Int {
+  match entry {
+    :item(at) => at + 1
+    :block(block) => block.start + block.unit * block.count
+  }
+}
+
+// Whether the entries cover `start..end` in order, with no gap and no overlap.
+pub spec fn tiles(entries: [Entry], start: Int, end: Int) -> Bool {
+  if entries.is_empty() { return start == end }
+  start_of(entries[0]) == start
+    and end_of(entries[entries.size - 1]) == end
+    and every i in 1..entries.size { start_of(entries[i]) == end_of(entries[i - 1]) }
+}
+
+// Whether every block, at any depth, is one that may be folded.
+pub spec fn obeys_rules(entries: [Entry], ids: [Size], limits: Limits) -> Bool {
+  every entry in entries {
+    if entry is :block(block) {
+      may_fold(ids, block.start, block.unit, block.count, limits)
+        and obeys_rules(block.body, ids, limits)
     }
   }
 }

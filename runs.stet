@@ -25,6 +25,8 @@ fn Search.add_runs_within(edit self, low: Size, high: Size) {
   if high - low < 2 { return }
   middle = low + (high - low) / 2
   @add_runs_across(low, middle, high)
+
+  // allow(may-not-terminate): each level is half as long as the one above
   @add_runs_within(low, middle)
   @add_runs_within(middle, high)
 }

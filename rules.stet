@@ -1,0 +1,53 @@
+// What may be folded. The search isn't proved, so each repeat that it proposes has to pass
+// `is_foldable`, and the package's claims rest on that alone.
+
+import ./choice { Limits, Repeat }
+
+// Whether `ids[start..end]` is the same `unit` ids over and over.
+pub spec fn has_period(ids: [Size], start: Int, end: Int, unit: Int) -> Bool {
+  0 <= start <= end <= ids.size
+    and unit >= 1
+    and every at in start + unit..end { ids[at] == ids[at - unit] }
+}
+
+// Whether a block isn't itself a repetition of a shorter one.
+pub spec fn is_shortest(ids: [Size], start: Int, unit: Int) -> Bool {
+  every shorter in 1..unit {
+    unit % shorter != 0 or not has_period(ids, start, start + unit, shorter)
+  }
+}
+
+pub spec fn may_fold(ids: [Size], start: Int, unit: Int, count: Int, limits: Limits) -> Bool {
+  has_period(ids, start, start + unit * count, unit)
+    and is_shortest(ids, start, unit)
+    and unit <= limits.max_block
+    and count >= limits.min_count
+    and 1 + unit < unit * count
+}
+
+pub fn is_foldable(ids: [Size], repeat: Repeat, limits: Limits) -> Bool {
+  claim result == may_fold(ids, repeat.start, repeat.unit, repeat.count, limits)
+
+  Repeat { start, unit, .. } = repeat
+  if not limits.allow(repeat) or not repeats_every(ids, start, repeat.end(), unit) { return false }
+  for shorter in 1..unit {
+    invariant every tried in 1..shorter {
+      unit % tried != 0 or not has_period(ids, start, start + unit, tried)
+    }
+
+    if unit % shorter == 0 and repeats_every(ids, start, start + unit, shorter) { return false }
+  }
+
+  true
+}
+
+fn repeats_every(ids: [Size], start: Size, end: Size, unit: Size) -> Bool {
+  claim result == has_period(ids, start, end, unit)
+
+  if unit == 0 or start > end or end > ids.size { return false }
+  for at in start + unit..end {
+    if ids[at] != ids[at - unit] { return false }
+  }
+
+  true
+}
