@@ -1,7 +1,7 @@
 // The outline that folding gives. It holds positions in the caller's list, and no items.
 
 import ./choice { Limits, Repeat, choose_repeats }
-import ./rules { is_foldable, may_fold }
+import ./rules { has_period, is_foldable, may_fold }
 
 // A single item, by its position, or a counted block.
 pub type Entry = item(Size) | block(Block)
@@ -131,20 +131,59 @@ fn add_items(edit entries: List<Entry>, start: Size, end: Size) {
 // Writes every block out in full. For each original position, the result has the position of the
 // item that the outline shows in its place, which has the same key.
 pub fn Outline.expand(self) -> List<Size> {
+  claim result.size == @size
+  claim every ids: [Size], limits: Limits {
+    if obeys_rules(@entries, ids, limits) { stands_for(result, ids) }
+  }
+
   var shown = List<Size>()
   add_expansion(edit shown, @entries)
   shown
 }
 
 fn add_expansion(edit shown: List<Size>, entries: [Entry]) {
-  for entry in entries {
+  spec end = if entries.is_empty() { (old shown).size } else { end_of(entries[entries.size - 1]) }
+  proved require tiles(entries, shown.size, end)
+  claim shown.size == end
+  claim every ids: [Size], limits: Limits {
+    if obeys_rules(entries, ids, limits) and stands_for(old shown, ids) { stands_for(shown, ids) }
+  }
+
+  for i, entry in entries {
+    invariant shown.size == if i == 0 { old shown.size } else { end_of(entries[i - 1]) }
+    invariant every ids: [Size], limits: Limits {
+      if obeys_rules(entries, ids, limits) and stands_for(old shown, ids) { stands_for(shown, ids) }
+    }
+
     match entry {
       :item(at) => shown.push(at)
       :block(block) => {
         add_expansion(edit shown, block.body)
-        for at in block.start + block.unit..block.end() { shown.push(shown[at - block.unit]) }
+        repeat_last(edit shown, block.unit, block.end())
       }
     }
+  }
+}
+
+// Repeats the last `unit` positions until there are `end` in all.
+fn repeat_last(edit shown: List<Size>, unit: Size, end: Size) {
+  proved require 1 <= unit <= shown.size <= end
+  claim shown.size == end
+  claim every ids: [Size] {
+    if has_period(ids, old shown.size - unit, end, unit) and stands_for(old shown, ids) {
+      stands_for(shown, ids)
+    }
+  }
+
+  for at in shown.size..end {
+    invariant shown.size == at
+    invariant every ids: [Size] {
+      if has_period(ids, old shown.size - unit, end, unit) and stands_for(old shown, ids) {
+        stands_for(shown, ids)
+      }
+    }
+
+    shown.push(shown[at - unit])
   }
 }
 
@@ -222,4 +261,9 @@ pub spec fn obeys_rules(entries: [Entry], ids: [Size], limits: Limits) -> Bool {
         and obeys_rules(block.body, ids, limits)
     }
   }
+}
+
+// Whether each position is shown by itself, or by an earlier one that has the same id.
+pub spec fn stands_for(shown: [Size], ids: [Size]) -> Bool {
+  every at, first in shown { first <= at and ids.get(first) == ids.get(at) }
 }
