@@ -75,6 +75,13 @@ fn shifted(entries: [Entry], distance: Size) -> List<Entry> {
 // Returns the outline of some ids, in which equal ids stand for items that may be folded together.
 pub fn outline_of(ids: [Size], limits: Limits) -> Outline {
   claim result.size == ids.size and obeys_rules(result.entries, ids, limits)
+  claim every block: Block {
+    if has_block(result.entries, block) {
+      may_fold(ids, block.start, block.unit, block.count, limits)
+    }
+  } by {
+    each_block_obeys(result.entries, block, ids, limits)
+  }
 
   Outline { size: ids.size, entries: entries_of(ids, 0, ids.size, limits) }
 }
@@ -266,4 +273,27 @@ pub spec fn obeys_rules(entries: [Entry], ids: [Size], limits: Limits) -> Bool {
 // Whether each position is shown by itself, or by an earlier one that has the same id.
 pub spec fn stands_for(shown: [Size], ids: [Size]) -> Bool {
   every at, first in shown { first <= at and ids.get(first) == ids.get(at) }
+}
+
+// Whether a block is among the entries, at any depth.
+pub spec fn has_block(entries: [Entry], wanted: Block) -> Bool {
+  any entry in entries {
+    entry is :block(block) and (block == wanted or has_block(block.body, wanted))
+  }
+}
+
+proof fn each_block_obeys(entries: [Entry], wanted: Block, ids: [Size], limits: Limits) {
+  claim if obeys_rules(entries, ids, limits) and has_block(entries, wanted) {
+    may_fold(ids, wanted.start, wanted.unit, wanted.count, limits)
+  }
+
+  prove every entry in entries {
+    if entry is :block(block)
+        and obeys_rules(block.body, ids, limits)
+        and has_block(block.body, wanted) {
+      may_fold(ids, wanted.start, wanted.unit, wanted.count, limits)
+    }
+  } by {
+    if entry is :block(inner) { each_block_obeys(inner.body, wanted, ids, limits) }
+  }
 }

@@ -40,8 +40,29 @@ fn ids_of<T, K: Key + Copy, E>(
   key: fn(T) -> K fails E,
   is_important: fn(T) -> Bool,
 ) -> List<Size> fails E {
+  claim if succeeds { result.size == items.size }
+  claim if succeeds {
+    every a in 0..items.size {
+      every b in 0..a {
+        (result[a] == result[b])
+          == (not is_important(items[a])
+            and not is_important(items[b])
+            and key(items[a]) == key(items[b]))
+      }
+    }
+  }
+
   var first_with = Map<K, Size>(), ids = List<Size>()
   for at, item in items {
+    invariant ids.size == at
+    invariant every known, first in first_with {
+      first < at and not is_important(items[first]) and key(items[first]) == known
+    }
+
+    invariant every i, id in ids {
+      if is_important(items[i]) { id == i } else { first_with.get(key(items[i])) == id }
+    }
+
     ids.push(if is_important(item) { at } else { first_with.get_or_insert(key(item), at) })
   }
 

@@ -1,0 +1,53 @@
+// The package's rules, in terms of a caller's items and keys. Users can't import this file.
+
+import ./outline { has_block, tiles }
+import ./refold { Block, Limit, Outline, fold }
+
+// `fold` is generic, so it's proved for an item that can have any key and any importance.
+pub data Item { key: Text, is_important: Bool }
+
+pub fn fold_items(items: [Item], max_block: Limit, min_count: Limit) -> Outline {
+  // Every item belongs to exactly one entry, in order.
+  claim result.size == items.size and tiles(result.entries, 0, items.size)
+
+  // Expanding the outline gives back the keys.
+  claim if result.expand() returns expanded {
+    expanded.size == items.size
+      and every at, shown in expanded { shown <= at and items[shown].key == items[at].key }
+  }
+
+  // No important item is in a block.
+  claim every block: Block {
+    if has_block(result.entries, block) {
+      every at in block.start..block.start + block.unit * block.count { not items[at].is_important }
+    }
+  }
+
+  // A block is within the limits, and its count and one repetition take fewer lines than its items.
+  claim every block: Block {
+    if has_block(result.entries, block) {
+      block.unit <= max_block
+        and block.count >= min_count
+        and 1 + block.unit < block.unit * block.count
+    }
+  }
+
+  // A block's keys repeat, and its unit isn't a repetition of a shorter one.
+  claim every block: Block {
+    if has_block(result.entries, block) {
+      keys_repeat(items, block.start, block.unit * block.count, block.unit)
+        and every shorter in 1..block.unit {
+          block.unit % shorter != 0 or not keys_repeat(items, block.start, block.unit, shorter)
+        }
+    }
+  }
+
+  fold(items, item => item.key, max_block, min_count, item => item.is_important)
+}
+
+// Whether the `size` items from `start` have the same `unit` keys over and over.
+spec fn keys_repeat(items: [Item], start: Size, size: Int, unit: Int) -> Bool {
+  unit >= 1
+    and start + size <= items.size
+    and every at in start + unit..start + size { items[at].key == items[at - unit].key }
+}
