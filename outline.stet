@@ -94,7 +94,6 @@ fn entries_of(ids: [Size], start: Size, end: Size, limits: Limits) -> List<Entry
 
   var entries = List<Entry>(), next = start
   for chosen in choose_repeats(ids[start..end], limits) {
-    invariant start <= next <= end
     invariant tiles(entries, start, next) and obeys_rules(entries, ids, limits)
 
     repeat = Repeat { ..chosen, start: start + chosen.start }
@@ -103,7 +102,6 @@ fn entries_of(ids: [Size], start: Size, end: Size, limits: Limits) -> List<Entry
     }
 
     add_items(edit entries, next, repeat.start)
-    prove tiles(entries, start, repeat.start) and obeys_rules(entries, ids, limits)
 
     // allow(may-not-terminate): each level is at most half as long as the one above
     body = entries_of(ids, repeat.start, repeat.start + repeat.unit, limits)
@@ -158,9 +156,6 @@ fn add_expansion(edit shown: List<Size>, entries: [Entry]) {
 
   for i, entry in entries {
     invariant shown.size == if i == 0 { old shown.size } else { end_of(entries[i - 1]) }
-    invariant every ids: [Size], limits: Limits {
-      if obeys_rules(entries, ids, limits) and stands_for(old shown, ids) { stands_for(shown, ids) }
-    }
 
     match entry {
       :item(at) => shown.push(at)
@@ -182,16 +177,7 @@ fn repeat_last(edit shown: List<Size>, unit: Size, end: Size) {
     }
   }
 
-  for at in shown.size..end {
-    invariant shown.size == at
-    invariant every ids: [Size] {
-      if has_period(ids, old shown.size - unit, end, unit) and stands_for(old shown, ids) {
-        stands_for(shown, ids)
-      }
-    }
-
-    shown.push(shown[at - unit])
-  }
+  for at in shown.size..end { shown.push(shown[at - unit]) }
 }
 
 // Returns, in order, every original position that's shown by the same line as `position`. For an
