@@ -2,8 +2,10 @@
 
 import ./runs { Run, find_runs }
 
+pub type Limit = Int where it >= 0
+
 // What the caller allows: blocks of at most `max_block` items, repeated at least `min_count` times.
-pub data Limits { max_block: Int, min_count: Int }
+pub data Limits { max_block: Limit, min_count: Limit }
 
 // `count` repetitions of a block of `unit` ids, back to back.
 pub data Repeat { start: Size, unit: Size, count: Size }

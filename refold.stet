@@ -10,7 +10,8 @@ pub type Outline = outline.Outline
 pub type Entry = outline.Entry
 pub type Block = outline.Block
 
-pub type Limit = Int where it >= 0
+// Any Int from 0 up.
+pub type Limit = choice.Limit
 
 // Returns the outline of `items`. Two items are the same if their keys are equal.
 //
