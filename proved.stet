@@ -45,6 +45,21 @@ pub fn fold_items(items: [Item], max_block: Limit, min_count: Limit) -> Outline 
   fold(items, item => item.key, max_block, min_count, item => item.is_important)
 }
 
+pub data HasNoKey {}
+
+// The key of an important item is never asked for, so a `key` that fails on one does no harm.
+pub fn fold_with_partial_key(items: [Item], max_block: Limit, min_count: Limit) -> Outline
+    fails HasNoKey {
+  claim never fails
+
+  fold(items, ordinary_key, max_block, min_count, item => item.is_important)
+}
+
+fn ordinary_key(item: Item) -> Text {
+  if item.is_important { fail HasNoKey {} }
+  item.key
+}
+
 // Whether the `size` items from `start` have the same `unit` keys over and over.
 spec fn keys_repeat(items: [Item], start: Size, size: Int, unit: Int) -> Bool {
   unit >= 1

@@ -90,6 +90,24 @@ test "a key's failure reaches the caller" {
   expect fold(["1", "x"], text => text.to_int() else fail NotANumber {}, 4) fails NotANumber {}
 }
 
+test "the key is asked for once for each ordinary item, and never for an important one" {
+  for word in all_words("abA", each(0..=5)) {
+    var asked = List<u8>()
+    _ = fold(word.bytes, letter => {
+      asked.push(letter)
+      letter
+    }, 9, 2, is_capital)
+
+    expect asked == word.bytes.filter(letter => letter != 'A')
+  }
+}
+
+test "an important item needn't have a key" {
+  lines = ["7", "7", "7", "oops", "7"]
+  result = fold(lines, line => line.to_int() else fail NotANumber {}, 4, 2, line => line == "oops")
+  expect result.expand() == [0, 0, 0, 3, 4]
+}
+
 // Checks the rules one by one, with no help from the model's search.
 fn expect_rules(word: Str, max_block: Limit, min_count: Limit) {
   result = fold_word(word, max_block, min_count)
