@@ -1,5 +1,7 @@
 // The outline that folding gives. It holds positions in the caller's list, and no items.
 
+part proofs/outline
+
 import ./choice { Limits, Repeat, choose_repeats }
 import ./rules { has_period, is_foldable, may_fold }
 
@@ -137,6 +139,7 @@ fn add_items(edit entries: List<Entry>, start: Size, end: Size) {
 // item that the outline shows in its place, which has the same key.
 pub fn Outline.expand(self) -> List<Size> {
   claim result.size == @size
+  claim every at, line in result { line == line_of(@entries, at) }
   claim every ids: [Size], limits: Limits {
     if obeys_rules(@entries, ids, limits) { stands_for(result, ids) }
   }
@@ -149,20 +152,32 @@ pub fn Outline.expand(self) -> List<Size> {
 fn add_expansion(edit shown: List<Size>, entries: [Entry]) {
   spec end = if entries.is_empty() { (old shown).size } else { end_of(entries[entries.size - 1]) }
   proved require tiles(entries, shown.size, end)
-  claim shown.size == end
+  claim shown.size == end and (old shown).is_prefix_of(shown)
+  claim every at in old shown.size..end { shown[at] == line_of(entries, at) }
   claim every ids: [Size], limits: Limits {
     if obeys_rules(entries, ids, limits) and stands_for(old shown, ids) { stands_for(shown, ids) }
   }
 
   for i, entry in entries {
     invariant shown.size == if i == 0 { old shown.size } else { end_of(entries[i - 1]) }
+    invariant (old shown).is_prefix_of(shown)
+    invariant every at in old shown.size..shown.size { shown[at] == line_of(entries, at) }
 
     match entry {
       :item(at) => shown.push(at)
       :block(block) => {
         add_expansion(edit shown, block.body)
         repeat_last(edit shown, block.unit, block.end())
+        prove every at in block.start..shown.size {
+          shown[at] == line_of(block.body, in_first_repetition(block, at))
+        } by {
+          same_place_in_earlier_repetition(block, at)
+        }
       }
+    }
+
+    prove every at in start_of(entry)..shown.size { shown[at] == line_of(entries, at) } by {
+      line_is_in_holder(entries, old shown.size, end, i, at)
     }
   }
 }
@@ -170,7 +185,8 @@ fn add_expansion(edit shown: List<Size>, entries: [Entry]) {
 // Repeats the last `unit` positions until there are `end` in all.
 fn repeat_last(edit shown: List<Size>, unit: Size, end: Size) {
   proved require 1 <= unit <= shown.size <= end
-  claim shown.size == end
+  claim shown.size == end and (old shown).is_prefix_of(shown)
+  claim every at in old shown.size..end { shown[at] == shown[at - unit] }
   claim every ids: [Size] {
     if has_period(ids, old shown.size - unit, end, unit) and stands_for(old shown, ids) {
       stands_for(shown, ids)
@@ -246,6 +262,33 @@ pub spec fn tiles(entries: [Entry], start: Int, end: Int) -> Bool {
     and every i in 1..entries.size { start_of(entries[i]) == end_of(entries[i - 1]) }
 }
 
+pub spec fn holds(entry: Entry, position: Int) -> Bool {
+  start_of(entry) <= position < end_of(entry)
+}
+
+// A line is named by the position of its item. This is whether the entries have it, at any depth.
+pub spec fn has_line(entries: [Entry], line: Int) -> Bool {
+  any entry in entries {
+    match entry {
+      :item(at) => at == line
+      :block(block) => has_line(block.body, line)
+    }
+  }
+}
+
+// The line that shows a position. In a block, that's the line of the same place in its body.
+pub spec fn line_of(entries: [Entry], position: Int) -> Int {
+  index = entries.find_where(entry => holds(entry, position)) else return -1
+  match entries[index] {
+    :item(at) => at
+    :block(block) => line_of(block.body, in_first_repetition(block, position))
+  }
+}
+
+pub spec fn in_first_repetition(block: Block, position: Int) -> Int {
+  block.start + (position - block.start) % block.unit
+}
+
 // Whether every block, at any depth, is one that may be folded.
 pub spec fn obeys_rules(entries: [Entry], ids: [Size], limits: Limits) -> Bool {
   every entry in entries {
@@ -265,21 +308,5 @@ pub spec fn stands_for(shown: [Size], ids: [Size]) -> Bool {
 pub spec fn has_block(entries: [Entry], wanted: Block) -> Bool {
   any entry in entries {
     entry is :block(block) and (block == wanted or has_block(block.body, wanted))
-  }
-}
-
-proof fn each_block_obeys(entries: [Entry], wanted: Block, ids: [Size], limits: Limits) {
-  claim if obeys_rules(entries, ids, limits) and has_block(entries, wanted) {
-    may_fold(ids, wanted.start, wanted.unit, wanted.count, limits)
-  }
-
-  prove every entry in entries {
-    if entry is :block(block)
-        and obeys_rules(block.body, ids, limits)
-        and has_block(block.body, wanted) {
-      may_fold(ids, wanted.start, wanted.unit, wanted.count, limits)
-    }
-  } by {
-    if entry is :block(inner) { each_block_obeys(inner.body, wanted, ids, limits) }
   }
 }

@@ -1,6 +1,6 @@
 // The package's rules, in terms of a caller's items and keys. Users can't import this file.
 
-import ./outline { has_block, tiles }
+import ./outline { has_block, has_line, line_of, line_shows_itself, position_has_a_line, tiles }
 import ./refold { Block, Limit, Outline, fold }
 
 // `fold` is generic, so it's proved for an item that can have any key and any importance.
@@ -43,6 +43,23 @@ pub fn fold_items(items: [Item], max_block: Limit, min_count: Limit) -> Outline 
   }
 
   fold(items, item => item.key, max_block, min_count, item => item.is_important)
+}
+
+// This holds of any outline, however it was made.
+pub fn expand_outline(outline: Outline) -> List<Size> {
+  // Expanding an outline gives only its own lines, and gives each one in its own place.
+  claim every line in result { has_line(outline.entries, line) }
+  claim every line: Size {
+    if has_line(outline.entries, line) { result.get(line) == line }
+  } by {
+    line_shows_itself(outline.entries, 0, outline.size, line)
+  }
+
+  prove every at in 0..outline.size { has_line(outline.entries, line_of(outline.entries, at)) } by {
+    position_has_a_line(outline.entries, 0, outline.size, at)
+  }
+
+  outline.expand()
 }
 
 pub data HasNoKey {}
