@@ -200,17 +200,54 @@ fn repeat_last(edit shown: List<Size>, unit: Size, end: Size) {
 // item in a block, that's one in each repetition of each block around it.
 pub fn Outline.positions_of(self, position: Size) -> List<Size> {
   require position < @size
+  claim lists_line(result, @entries, 0, @size, line_of(@entries, position))
 
   positions_in(@entries, position)
 }
 
 fn positions_in(entries: [Entry], position: Size) -> List<Size> {
+  proved require not entries.is_empty()
+  spec start = start_of(entries[0])
+  spec end = end_of(entries[entries.size - 1])
+  proved require tiles(entries, start, end) and start <= position < end
+  claim lists_line(result, entries, start, end, line_of(entries, position))
+
   holder = entries.partition_point(entry => entry.end() <= position)
+  proof tiles_are_in_order(entries, start, end)
+  prove holder < entries.size and holds(entries[holder], position)
+  proof line_stays_in_entry(entries, start, end, holder, position)
+  proof line_is_in_holder(entries, start, end, holder, position)
   :block(block) = entries[holder] else return [position]
   in_first = positions_in(block.body, block.start + (position - block.start) % block.unit)
+  prove every at in block.start..end_of(entries[holder]) {
+    line_of(entries, at) == line_of(block.body, in_first_repetition(block, at))
+  } by {
+    line_is_in_holder(entries, start, end, holder, at)
+  }
+
+  in_every_repetition(block, in_first)
+}
+
+// Returns the positions that have the same places as `in_first`, in each of a block's repetitions.
+fn in_every_repetition(block: Block, in_first: [Size]) -> List<Size> {
+  proved require is_rising(in_first, block.start, block.start + block.unit)
+  claim lists_places(result, block, in_first, block.start + block.unit * block.count)
+
   var positions = List<Size>()
   for index in 0..block.count {
-    for at in in_first { positions.push(at + index * block.unit) }
+    invariant lists_places(positions, block, in_first, block.start + block.unit * index)
+
+    spec earlier = positions
+    for done, at in in_first {
+      invariant positions.size == earlier.size + done and earlier.is_prefix_of(positions)
+      invariant every i in earlier.size..positions.size {
+        positions[i] == in_first[i - earlier.size] + index * block.unit
+      }
+
+      positions.push(at + index * block.unit)
+    }
+
+    proof one_more_repetition(earlier, positions, block, in_first, index)
   }
 
   positions
@@ -287,6 +324,30 @@ pub spec fn line_of(entries: [Entry], position: Int) -> Int {
 
 pub spec fn in_first_repetition(block: Block, position: Int) -> Int {
   block.start + (position - block.start) % block.unit
+}
+
+// Whether `positions` has just those in `start..end` that a line shows, once each and in order.
+pub spec fn lists_line(
+  positions: [Size],
+  entries: [Entry],
+  start: Int,
+  end: Int,
+  line: Int,
+) -> Bool {
+  is_rising(positions, start, end)
+    and (every at in positions { line_of(entries, at) == line })
+    and every at in start..end {
+      if line_of(entries, at) == line { has_position(positions, at) }
+    }
+}
+
+pub spec fn is_rising(positions: [Size], start: Int, end: Int) -> Bool {
+  (every at in positions { start <= at < end })
+    and every i in 1..positions.size { positions[i - 1] < positions[i] }
+}
+
+pub spec fn has_position(positions: [Size], wanted: Int) -> Bool {
+  any at in positions { at == wanted }
 }
 
 // Whether every block, at any depth, is one that may be folded.

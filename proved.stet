@@ -62,6 +62,20 @@ pub fn expand_outline(outline: Outline) -> List<Size> {
   outline.expand()
 }
 
+pub fn positions_on_line(outline: Outline, position: Size) -> List<Size> {
+  require position < outline.size
+
+  // The positions on a line are just those that expand to it, once each and in order.
+  claim every i in 1..result.size { result[i - 1] < result[i] }
+  claim if outline.expand() returns expanded {
+    every at: Size {
+      result.has(at) == (at < outline.size and expanded[at] == expanded[position])
+    }
+  }
+
+  outline.positions_of(position)
+}
+
 pub data HasNoKey {}
 
 // The key of an important item is never asked for, so a `key` that fails on one does no harm.

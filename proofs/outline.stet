@@ -103,3 +103,74 @@ pub proof fn line_shows_itself(entries: [Entry], start: Int, end: Int, line: Int
     line_is_in_holder(entries, start, end, i, line)
   }
 }
+
+// No position outside an entry is shown by one of its lines.
+proof fn line_stays_in_entry(entries: [Entry], start: Int, end: Int, index: Int, position: Int) {
+  require tiles(entries, start, end), 0 <= index < entries.size, holds(entries[index], position)
+  claim every other in start..end {
+    if line_of(entries, other) == line_of(entries, position) { holds(entries[index], other) }
+  } by {
+    tiles_hold(entries, start, end, other)
+    tiles_are_in_order(entries, start, end)
+    holder_has_the_line(entries, start, end, index, position)
+    if entries.find_where(entry => holds(entry, other)) is some(other_index) {
+      holder_has_the_line(entries, start, end, other_index, other)
+    }
+  }
+}
+
+proof fn holder_has_the_line(entries: [Entry], start: Int, end: Int, index: Int, position: Int) {
+  require tiles(entries, start, end), 0 <= index < entries.size, holds(entries[index], position)
+  claim holds(entries[index], line_of(entries, position))
+
+  line_is_in_holder(entries, start, end, index, position)
+  if entries[index] is :block(block) {
+    position_has_a_line(
+      block.body,
+      block.start,
+      block.start + block.unit,
+      in_first_repetition(block, position),
+    )
+  }
+}
+
+// Whether `positions` has, in order, just those before `end` whose places are among `in_first`.
+spec fn lists_places(positions: [Size], block: Block, in_first: [Size], end: Int) -> Bool {
+  is_rising(positions, block.start, end)
+    and (every at in positions { has_position(in_first, in_first_repetition(block, at)) })
+    and every at in block.start..end {
+      if has_position(in_first, in_first_repetition(block, at)) { has_position(positions, at) }
+    }
+}
+
+proof fn place_in_repetition(block: Block, index: Int, position: Int) {
+  require index >= 0, 0 <= position - block.start - block.unit * index < block.unit
+  claim in_first_repetition(block, position) == position - block.unit * index
+}
+
+proof fn one_more_repetition(
+  earlier: [Size],
+  positions: [Size],
+  block: Block,
+  in_first: [Size],
+  index: Int,
+) {
+  require index >= 0, is_rising(in_first, block.start, block.start + block.unit)
+  require lists_places(earlier, block, in_first, block.start + block.unit * index)
+  require positions.size == earlier.size + in_first.size, earlier.is_prefix_of(positions)
+  require every i in earlier.size..positions.size {
+    positions[i] == in_first[i - earlier.size] + index * block.unit
+  }
+
+  claim lists_places(positions, block, in_first, block.start + block.unit * (index + 1))
+
+  from = block.start + block.unit * index
+  prove every at in from..from + block.unit {
+    in_first_repetition(block, at) == at - block.unit * index
+  } by {
+    place_in_repetition(block, index, at)
+  }
+
+  prove every i, at in in_first { positions[earlier.size + i] == at + block.unit * index }
+  prove every i, at in earlier { positions[i] == at }
+}
