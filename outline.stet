@@ -48,17 +48,14 @@ pub fn Block.end(self) -> Size { @start + @unit * @count }
 // It's the body, with that repetition's positions.
 pub fn Block.repetition(self, index: Size) -> List<Entry> {
   require index < @count
+  claim is_moved(result, @body, index * @unit)
   claim tiles(result, @start + index * @unit, @start + (index + 1) * @unit)
 
   shifted(@body, index * @unit)
 }
 
 fn shifted(entries: [Entry], distance: Size) -> List<Entry> {
-  claim result.size == entries.size
-  claim every i, entry in entries {
-    start_of(result[i]) == start_of(entry) + distance
-      and end_of(result[i]) == end_of(entry) + distance
-  }
+  claim is_moved(result, entries, distance)
 
   var moved = List<Entry>()
   for entry in entries {
@@ -348,6 +345,20 @@ pub spec fn is_rising(positions: [Size], start: Int, end: Int) -> Bool {
 
 pub spec fn has_position(positions: [Size], wanted: Int) -> Bool {
   any at in positions { at == wanted }
+}
+
+// Whether `moved` is the same entries, at every depth, but `distance` positions further on.
+pub spec fn is_moved(moved: [Entry], entries: [Entry], distance: Int) -> Bool {
+  moved.size == entries.size and every i, entry in entries {
+    match entry {
+      :item(at) => moved[i] is :item(moved_at) and moved_at == at + distance
+      :block(block) => moved[i] is :block(moved_block)
+        and moved_block.start == block.start + distance
+        and moved_block.unit == block.unit
+        and moved_block.count == block.count
+        and is_moved(moved_block.body, block.body, distance)
+    }
+  }
 }
 
 // Whether every block, at any depth, is one that may be folded.

@@ -1,7 +1,7 @@
 // The package's rules, in terms of a caller's items and keys. Users can't import this file.
 
-import ./outline { has_block, has_line, line_of, line_shows_itself, position_has_a_line, tiles }
-import ./refold { Block, Limit, Outline, fold }
+import ./outline { has_block, has_line, line_of, tiles }
+import ./refold { Block, Entry, Limit, Outline, fold }
 
 // `fold` is generic, so it's proved for an item that can have any key and any importance.
 pub data Item { key: Text, is_important: Bool }
@@ -46,34 +46,61 @@ pub fn fold_items(items: [Item], max_block: Limit, min_count: Limit) -> Outline 
 }
 
 // This holds of any outline, however it was made.
-pub fn expand_outline(outline: Outline) -> List<Size> {
+pub fn expand_outline(folded: Outline) -> List<Size> {
   // Expanding an outline gives only its own lines, and gives each one in its own place.
-  claim every line in result { has_line(outline.entries, line) }
+  claim every line in result { has_line(folded.entries, line) }
   claim every line: Size {
-    if has_line(outline.entries, line) { result.get(line) == line }
+    if has_line(folded.entries, line) { result.get(line) == line }
   } by {
-    line_shows_itself(outline.entries, 0, outline.size, line)
+    outline.line_shows_itself(folded.entries, 0, folded.size, line)
   }
 
-  prove every at in 0..outline.size { has_line(outline.entries, line_of(outline.entries, at)) } by {
-    position_has_a_line(outline.entries, 0, outline.size, at)
+  prove every at in 0..folded.size { has_line(folded.entries, line_of(folded.entries, at)) } by {
+    outline.position_has_a_line(folded.entries, 0, folded.size, at)
   }
 
-  outline.expand()
+  folded.expand()
 }
 
-pub fn positions_on_line(outline: Outline, position: Size) -> List<Size> {
-  require position < outline.size
+pub fn positions_on_line(folded: Outline, position: Size) -> List<Size> {
+  require position < folded.size
 
   // The positions on a line are just those that expand to it, once each and in order.
   claim every i in 1..result.size { result[i - 1] < result[i] }
-  claim if outline.expand() returns expanded {
+  claim if folded.expand() returns expanded {
     every at: Size {
-      result.has(at) == (at < outline.size and expanded[at] == expanded[position])
+      result.has(at) == (at < folded.size and expanded[at] == expanded[position])
     }
   }
 
-  outline.positions_of(position)
+  folded.positions_of(position)
+}
+
+// Does what a viewer would to get to an item: it opens the repetition that has it, and so on down.
+pub fn open_down_to(folded: Outline, position: Size) -> Entry {
+  require position < folded.size
+
+  // That reaches every item.
+  claim result is :item(at) and at == position
+  claim terminates
+
+  var entries = folded.entries
+  spec var start = 0
+  spec var end = folded.size
+  loop {
+    invariant tiles(entries, start, end) and start <= position < end
+    decreases end - start
+
+    proof outline.tiles_hold(entries, start, end, position)
+    proof outline.tiles_are_in_order(entries, start, end)
+    holder = entries.find_where(entry => entry.start() <= position < entry.end())
+      else panic("no entry has the position")
+    :block(block) = entries[holder] else return entries[holder]
+    index = (position - block.start) / block.unit
+    spec start = block.start + index * block.unit
+    spec end = block.start + (index + 1) * block.unit
+    entries = block.repetition(index)
+  }
 }
 
 pub data HasNoKey {}

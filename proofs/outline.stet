@@ -19,7 +19,7 @@ proof fn each_block_obeys(entries: [Entry], wanted: Block, ids: [Size], limits: 
 }
 
 // Entries that tile a range lie within it, and each one ends before any later one starts.
-proof fn tiles_are_in_order(entries: [Entry], start: Int, end: Int) {
+pub proof fn tiles_are_in_order(entries: [Entry], start: Int, end: Int) {
   require tiles(entries, start, end)
   claim every j in 0..entries.size {
     every i in 0..j { end_of(entries[i]) <= start_of(entries[j]) }
@@ -29,7 +29,7 @@ proof fn tiles_are_in_order(entries: [Entry], start: Int, end: Int) {
 }
 
 // Each position is in one of the entries.
-proof fn tiles_hold(entries: [Entry], start: Int, end: Int, position: Int) {
+pub proof fn tiles_hold(entries: [Entry], start: Int, end: Int, position: Int) {
   require tiles(entries, start, end), start <= position < end
   claim any entry in entries { holds(entry, position) }
   decreases entries.size
