@@ -1,23 +1,7 @@
 // Decides which repeats to fold, where they overlap.
 
+import ./rules { Limits, Repeat }
 import ./runs { Run, find_runs }
-
-pub type Limit = Int where it >= 0
-
-// What the caller allows: blocks of at most `max_block` items, repeated at least `min_count` times.
-pub data Limits { max_block: Limit, min_count: Limit }
-
-// `count` repetitions of a block of `unit` ids, back to back.
-pub data Repeat { start: Size, unit: Size, count: Size }
-
-pub fn Repeat.end(self) -> Size { @start + @unit * @count }
-
-// Folding drops every repetition but the first, and adds a line for the count.
-pub fn Repeat.lines_saved(self) -> Int { @unit * (@count - 1) - 1 }
-
-pub fn Limits.allow(self, repeat: Repeat) -> Bool {
-  repeat.unit <= @max_block and repeat.count >= @min_count and repeat.lines_saved() > 0
-}
 
 // Takes the repeat that saves the most lines, then the best of what that leaves, and so on. Returns
 // them in order of position.

@@ -2,8 +2,8 @@
 
 part proofs/outline
 
-import ./choice { Limits, Repeat, choose_repeats }
-import ./rules { has_period, is_foldable, may_fold }
+import ./choice { choose_repeats }
+import ./rules { Limits, Repeat, has_period, is_foldable, may_fold }
 
 // A single item, by its position, or a counted block.
 pub type Entry = item(Size) | block(Block)

@@ -3,15 +3,15 @@
 
 pub module
 
-import ./choice { Limits }
 import ./outline
+import ./rules { Limits }
 
 pub type Outline = outline.Outline
 pub type Entry = outline.Entry
 pub type Block = outline.Block
 
 // Any Int from 0 up.
-pub type Limit = choice.Limit
+pub type Limit = rules.Limit
 
 // Returns the outline of `items`. Two items are the same if their keys are equal.
 //

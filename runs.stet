@@ -3,6 +3,8 @@
 // This is Main and Lorentz's method: find the runs that cross the middle of the list, and then do
 // the same in each half.
 
+import ./rules { Limit }
+
 // A stretch in which each id equals the one `unit` places after it. Its last repetition may be cut
 // short.
 pub data Run { start: Size, end: Size, unit: Size }
@@ -13,13 +15,13 @@ pub fn Run.count(self) -> Int { (@end - @start) / @unit }
 // Returns each run that has two or more repetitions of at most `max_unit` ids, and can't be made
 // longer at either end. They're in no particular order. `a a a a` is a run of `a` and one of `a a`,
 // but even so there are fewer than two runs for each id.
-pub fn find_runs(ids: [Size], max_unit: Int) -> List<Run> {
+pub fn find_runs(ids: [Size], max_unit: Limit) -> List<Run> {
   var search = Search { ids, reversed: ids.reversed(), max_unit }
   search.add_runs_within(0, ids.size)
   take search.found
 }
 
-type Search { ids: [Size], reversed: List<Size>, max_unit: Int, found: List<Run> = [] }
+type Search { ids: [Size], reversed: List<Size>, max_unit: Limit, found: List<Run> = [] }
 
 fn Search.add_runs_within(edit self, low: Size, high: Size) {
   if high - low < 2 { return }
@@ -70,7 +72,7 @@ fn is_whole_run(ids: [Size], run: Run) -> Bool {
 // and `ids[shift..]` share.
 type Pattern { ids: [Size], overlaps: List<Size> }
 
-fn Pattern.new(ids: [Size], max_shift: Int) -> Pattern {
+fn Pattern.new(ids: [Size], max_shift: Limit) -> Pattern {
   var overlaps = List<Size>.filled(min(max_shift, ids.size) + 1, ids.size), known = Match {}
   for shift in 1..overlaps.size { overlaps[shift] = known.advance(ids, overlaps, ids, shift) }
   Pattern { ids, overlaps }
