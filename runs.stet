@@ -71,18 +71,37 @@ fn is_whole_run(ids: [Size], run: Run) -> Bool {
 // Some ids, prepared for the Z algorithm. `overlaps[shift]` is the length of the prefix that `ids`
 // and `ids[shift..]` share.
 type Pattern { ids: [Size], overlaps: List<Size> }
+  claim every shift, size in @overlaps { is_longest_match(@ids, @ids, shift, size) }
 
 fn Pattern.new(ids: [Size], max_shift: Limit) -> Pattern {
+  claim result.ids == ids and result.overlaps.size == min(max_shift, ids.size) + 1
+
   var overlaps = List<Size>.filled(min(max_shift, ids.size) + 1, ids.size), known = Match {}
-  for shift in 1..overlaps.size { overlaps[shift] = known.advance(ids, overlaps, ids, shift) }
+  for shift in 1..overlaps.size {
+    invariant overlaps.size == min(max_shift, ids.size) + 1
+    invariant every done in 0..shift { is_longest_match(ids, ids, done, overlaps[done]) }
+    invariant is_match(ids, ids, known.start, known.end - known.start)
+    invariant known.end == 0 or 1 <= known.start < shift
+
+    overlaps[shift] = known.advance(ids, overlaps, ids, shift)
+  }
+
   Pattern { ids, overlaps }
 }
 
 // Returns how much of the pattern appears at each of the first `count` positions of `text`. `count`
 // can be at most the pattern's `max_shift`.
 fn Pattern.matches_in(self, text: [Size], count: Size) -> List<Size> {
+  proved require count <= text.size and min(count, @ids.size) < @overlaps.size
+  claim result.size == count
+  claim every at, size in result { is_longest_match(@ids, text, at, size) }
+
   var known = Match {}
-  List.filled_by(count, at => known.advance(@ids, @overlaps, text, at))
+  List.filled_by(count, at => {
+    invariant known.start <= at and is_match(@ids, text, known.start, known.end - known.start)
+
+    known.advance(@ids, @overlaps, text, at)
+  })
 }
 
 // A part of a text that's known to equal the start of a pattern.
@@ -91,11 +110,35 @@ type Match { start: Size = 0, end: Size = 0 }
 // Returns how much of the pattern appears in the text at `at`, and keeps whichever match reaches
 // further. The ids inside the known match aren't compared again, which makes a whole pass linear.
 fn Match.advance(edit self, pattern: [Size], overlaps: [Size], text: [Size], at: Size) -> Size {
+  proved require @start <= at <= text.size and is_match(pattern, text, @start, @end - @start)
+  proved require if at < @end {
+    at - @start < overlaps.size and is_match(pattern, pattern, at - @start, overlaps[at - @start])
+  }
+
+  claim is_longest_match(pattern, text, at, result)
+  claim self == old self or (@start == at and @end == at + result)
+
   var size = if at < @end { min(overlaps[at - @start], @end - at) } else { 0 }
   while size < pattern.size and at + size < text.size and pattern[size] == text[at + size] {
+    invariant is_match(pattern, text, at, size)
+
     size += 1
   }
 
   if at + size > @end { self = Match { start: at, end: at + size } }
   size
+}
+
+// The claims above are written in terms of these definitions.
+
+// Whether the pattern's first `size` ids appear in the text at `at`.
+spec fn is_match(pattern: [Size], text: [Size], at: Int, size: Int) -> Bool {
+  0 <= size <= pattern.size
+    and 0 <= at <= text.size - size
+    and every i in 0..size { pattern[i] == text[at + i] }
+}
+
+spec fn is_longest_match(pattern: [Size], text: [Size], at: Int, size: Int) -> Bool {
+  is_match(pattern, text, at, size)
+    and (size == pattern.size or at + size == text.size or pattern[size] != text[at + size])
 }
