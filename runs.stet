@@ -3,7 +3,9 @@
 // This is Main and Lorentz's method: find the runs that cross the middle of the list, and then do
 // the same in each half.
 
-import ./rules { Limit }
+part proofs/runs
+
+import ./rules { Limit, has_period }
 
 // A stretch in which each id equals the one `unit` places after it. Its last repetition may be cut
 // short.
@@ -16,19 +18,34 @@ pub fn Run.count(self) -> Int { (@end - @start) / @unit }
 // longer at either end. They're in no particular order. `a a a a` is a run of `a` and one of `a a`,
 // but even so there are fewer than two runs for each id.
 pub fn find_runs(ids: [Size], max_unit: Limit) -> List<Run> {
+  claim every run in result { is_run(ids, run, max_unit) }
+  claim every run: Run {
+    if is_run(ids, run, max_unit) { result.has(run) }
+  }
+
   var search = Search { ids, reversed: ids.reversed(), max_unit }
   search.add_runs_within(0, ids.size)
   take search.found
 }
 
 type Search { ids: [Size], reversed: List<Size>, max_unit: Limit, found: List<Run> = [] }
+  claim is_reverse(@reversed, @ids)
+  claim every run in @found { is_run(@ids, run, @max_unit) }
+  claim every method {
+    @ids == old @ids and @max_unit == old @max_unit and (old @found).is_prefix_of(@found)
+  }
 
 fn Search.add_runs_within(edit self, low: Size, high: Size) {
+  proved require low <= high <= @ids.size
+  claim every run: Run {
+    if is_run(@ids, run, @max_unit) and low <= run.start and run.end <= high { @found.has(run) }
+  }
+
+  decreases high - low
+
   if high - low < 2 { return }
   middle = low + (high - low) / 2
   @add_runs_across(low, middle, high)
-
-  // allow(may-not-terminate): each level is half as long as the one above
   @add_runs_within(low, middle)
   @add_runs_within(middle, high)
 }
@@ -37,6 +54,13 @@ fn Search.add_runs_within(edit self, low: Size, high: Size) {
 // that starts or ends there, so it's found by how far the ids match, ahead and behind, at `middle`
 // and one unit away from it.
 fn Search.add_runs_across(edit self, low: Size, middle: Size, high: Size) {
+  proved require low < middle < high <= @ids.size
+  claim every run: Run {
+    if is_run(@ids, run, @max_unit) and low <= run.start < middle < run.end <= high {
+      @found.has(run)
+    }
+  }
+
   size = @ids.size
   left_reach = min(@max_unit, middle - low)
   right_reach = min(@max_unit, high - middle)
@@ -46,14 +70,48 @@ fn Search.add_runs_across(edit self, low: Size, middle: Size, high: Size) {
   behind_right = behind.matches_in(@reversed[size - middle - right_reach..size - low], right_reach)
 
   for unit in 1..=right_reach {
+    invariant (old @found).is_prefix_of(@found)
+    invariant every wanted: Run {
+      if is_run(@ids, wanted, unit - 1)
+          and low <= wanted.start < middle
+          and middle + wanted.unit <= wanted.end <= high {
+        @found.has(wanted)
+      }
+    }
+
     start = middle - behind_right[right_reach - unit]
     run = Run { start, end: middle + unit + ahead.overlaps[unit], unit }
+    proof match_ahead(@ids, middle, high, middle, unit, ahead.overlaps[unit])
+    proof match_behind(
+      @ids,
+      @reversed,
+      low,
+      middle,
+      middle + right_reach,
+      right_reach - unit,
+      middle - start,
+    )
+    prove is_stretch(@ids, run, low, high)
+    proof stretch_is_the_only_run(@ids, run, low, high, middle)
     if start < middle and is_whole_run(@ids, run) { @found.push(run) }
   }
 
   for unit in 1..=left_reach {
+    invariant (old @found).is_prefix_of(@found)
+    invariant every wanted: Run {
+      if is_run(@ids, wanted, @max_unit)
+          and low <= wanted.start < middle < wanted.end <= high
+          and (wanted.unit < unit or middle + wanted.unit <= wanted.end) {
+        @found.has(wanted)
+      }
+    }
+
     end = middle + ahead_of_left[left_reach - unit]
     run = Run { start: middle - unit - behind.overlaps[unit], end, unit }
+    proof match_ahead(@ids, middle, high, middle - left_reach, left_reach - unit, end - middle)
+    proof match_behind(@ids, @reversed, low, middle, middle, unit, behind.overlaps[unit])
+    prove is_stretch(@ids, run, low, high)
+    proof stretch_is_the_only_run(@ids, run, low, high, middle - unit)
 
     // One that also has a whole unit after the middle was added above.
     if middle < end < middle + unit and is_whole_run(@ids, run) { @found.push(run) }
@@ -130,6 +188,23 @@ fn Match.advance(edit self, pattern: [Size], overlaps: [Size], text: [Size], at:
 }
 
 // The claims above are written in terms of these definitions.
+
+// Whether a run has the period of its unit, and can't be made longer within `low..high`.
+pub spec fn is_stretch(ids: [Size], run: Run, low: Int, high: Int) -> Bool {
+  0 <= low <= run.start
+    and run.start + run.unit <= run.end <= high <= ids.size
+    and has_period(ids, run.start, run.end, run.unit)
+    and (run.start == low or ids[run.start - 1] != ids[run.start - 1 + run.unit])
+    and (run.end == high or ids[run.end] != ids[run.end - run.unit])
+}
+
+pub spec fn is_run(ids: [Size], run: Run, max_unit: Int) -> Bool {
+  is_stretch(ids, run, 0, ids.size) and run.end - run.start >= 2 * run.unit and run.unit <= max_unit
+}
+
+spec fn is_reverse(reversed: [Size], ids: [Size]) -> Bool {
+  reversed.size == ids.size and every at, id in reversed { id == ids[ids.size - 1 - at] }
+}
 
 // Whether the pattern's first `size` ids appear in the text at `at`.
 spec fn is_match(pattern: [Size], text: [Size], at: Int, size: Int) -> Bool {
