@@ -32,12 +32,16 @@ pub spec fn is_shortest(ids: [Size], start: Int, unit: Int) -> Bool {
   }
 }
 
-pub spec fn may_fold(ids: [Size], start: Int, unit: Int, count: Int, limits: Limits) -> Bool {
+// Whether some ids repeat within the limits, and folding them would save a line.
+pub spec fn is_candidate(ids: [Size], start: Int, unit: Int, count: Int, limits: Limits) -> Bool {
   has_period(ids, start, start + unit * count, unit)
-    and is_shortest(ids, start, unit)
     and unit <= limits.max_block
     and count >= limits.min_count
     and 1 + unit < unit * count
+}
+
+pub spec fn may_fold(ids: [Size], start: Int, unit: Int, count: Int, limits: Limits) -> Bool {
+  is_candidate(ids, start, unit, count, limits) and is_shortest(ids, start, unit)
 }
 
 pub fn is_foldable(ids: [Size], repeat: Repeat, limits: Limits) -> Bool {

@@ -9,7 +9,7 @@ import ./rules { Limit, has_period }
 
 // A stretch in which each id equals the one `unit` places after it. Its last repetition may be cut
 // short.
-pub data Run { start: Size, end: Size, unit: Size }
+pub data Run { start: Size, end: Size, unit: Size } where start < end and unit >= 1
 
 // The number of whole repetitions.
 pub fn Run.count(self) -> Int { (@end - @start) / @unit }
