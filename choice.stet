@@ -22,17 +22,20 @@ pub fn choose_repeats(ids: [Size], limits: Limits) -> List<Repeat> {
     if could_fold(ids, rival, limits) { is_settled(result, rival) }
   }
 
+  claim terminates
+
   var waiting = worthwhile_runs(ids, limits)
   var chosen = Chosen { owners: List.filled(ids.size, none) }
   loop {
     invariant chosen.owners.size == ids.size and is_heap(waiting.items(), is_better)
     invariant is_on_track(ids, limits, chosen.repeats, waiting.items())
-    decreases waiting.items().sum(run => run.end - run.start)
+    decreases total_length(waiting.items())
 
     spec queue = waiting.items()
     run = waiting.pop(is_better) else break
     spec others = waiting.items()
     proof order_is_ignored(ids, limits, chosen.repeats, queue, others + [run])
+    proof length_is_kept(queue, others, run)
     prove every other in others { not ranks_above(repeat_in(other), repeat_in(run)) }
     rest = chosen.free_part(run) else {
       proof dropping_keeps_track(ids, limits, chosen, others, run, none)
@@ -49,6 +52,7 @@ pub fn choose_repeats(ids: [Size], limits: Limits) -> List<Repeat> {
       waiting.push(rest, is_better)
       proof trimming_keeps_track(ids, limits, chosen, others, run, rest)
       proof order_is_ignored(ids, limits, chosen.repeats, others + [rest], waiting.items())
+      proof length_is_kept(waiting.items(), others, rest)
     } else {
       proof dropping_keeps_track(ids, limits, chosen, others, run, rest)
     }

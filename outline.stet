@@ -2,7 +2,7 @@
 
 part proofs/outline
 
-import ./choice { choose_repeats }
+import ./choice { choose_repeats, could_fold, is_settled, prevails }
 import ./rules { Limits, Repeat, has_period, is_foldable, may_fold }
 
 // A single item, by its position, or a counted block.
@@ -82,19 +82,35 @@ pub fn outline_of(ids: [Size], limits: Limits) -> Outline {
     each_block_obeys(result.entries, block, ids, limits)
   }
 
+  claim is_greedy(result.entries, ids, 0, ids.size, limits)
+  claim every block: Block {
+    if has_block(result.entries, block) {
+      is_greedy(block.body, ids, block.start, block.start + block.unit, limits)
+    }
+  } by {
+    each_body_is_greedy(result.entries, block, ids, limits)
+  }
+
   Outline { size: ids.size, entries: entries_of(ids, 0, ids.size, limits) }
 }
 
 // A body is at most half as long as its block, so all the searches inside blocks together take no
 // longer than the first one.
 fn entries_of(ids: [Size], start: Size, end: Size, limits: Limits) -> List<Entry> {
-  proved require start <= end
+  proved require start <= end <= ids.size
   claim tiles(result, start, end) and obeys_rules(result, ids, limits)
+  claim is_greedy(result, ids, start, end, limits) and has_greedy_bodies(result, ids, limits)
+  claim terminates
+  decreases end - start
 
+  repeats = choose_repeats(ids[start..end], limits)
   var entries = List<Entry>(), next = start
-  for chosen in choose_repeats(ids[start..end], limits) {
+  for done, chosen in repeats {
     invariant tiles(entries, start, next) and obeys_rules(entries, ids, limits)
+    invariant has_greedy_bodies(entries, ids, limits)
+    invariant every i in 0..done { has_repeat(entries, repeats[i], start) }
 
+    spec earlier = entries
     repeat = Repeat { ..chosen, start: start + chosen.start }
     if repeat.start < next or repeat.end() > end or not is_foldable(ids, repeat, limits) {
       panic("the search chose a repeat that can't be folded")
@@ -102,7 +118,7 @@ fn entries_of(ids: [Size], start: Size, end: Size, limits: Limits) -> List<Entry
 
     add_items(edit entries, next, repeat.start)
 
-    // allow(may-not-terminate): each level is at most half as long as the one above
+    // allow(deep-input): each level is at most half as long as the one above
     body = entries_of(ids, repeat.start, repeat.start + repeat.unit, limits)
     entries.push(:block(Block {
       start: repeat.start,
@@ -111,10 +127,12 @@ fn entries_of(ids: [Size], start: Size, end: Size, limits: Limits) -> List<Entry
       body,
     }))
 
+    prove earlier.is_prefix_of(entries)
     next = repeat.end()
   }
 
   add_items(edit entries, next, end)
+  proof blocks_are_greedy(entries, repeats, ids, start, end, limits)
   entries
 }
 
@@ -369,6 +387,20 @@ pub spec fn obeys_rules(entries: [Entry], ids: [Size], limits: Limits) -> Bool {
         and obeys_rules(block.body, ids, limits)
     }
   }
+}
+
+// Whether each repeat in `start..end` that could be folded overlaps one of the entries' own blocks,
+// which ranks at least as high.
+pub spec fn is_greedy(entries: [Entry], ids: [Size], start: Int, end: Int, limits: Limits) -> Bool {
+  every rival: Repeat {
+    if could_fold(ids, rival, limits) and start <= rival.start and choice.end_of(rival) <= end {
+      any entry in entries { entry is :block(block) and prevails(repeat_of(block), rival) }
+    }
+  }
+}
+
+pub spec fn repeat_of(block: Block) -> Repeat {
+  Repeat { start: block.start, unit: block.unit, count: block.count }
 }
 
 // Whether each position is shown by itself, or by an earlier one that has the same id.

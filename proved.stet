@@ -2,6 +2,7 @@
 
 import ./outline { has_block, has_line, line_of, tiles }
 import ./refold { Block, Entry, Limit, Outline, fold }
+import ./rules { Limits, Repeat }
 
 // `fold` is generic, so it's proved for an item that can have any key and any importance.
 pub data Item { key: Text, is_important: Bool }
@@ -39,6 +40,18 @@ pub fn fold_items(items: [Item], max_block: Limit, min_count: Limit) -> Outline 
         and every shorter in 1..block.unit {
           block.unit % shorter != 0 or not keys_repeat(items, block.start, block.unit, shorter)
         }
+    }
+  }
+
+  // The repeats that save the most lines are folded first, and none is left over: in the whole
+  // list, and inside each block at any depth.
+  claim folds_best_first(result.entries, items, 0, items.size, Limits { max_block, min_count })
+  claim every block: Block {
+    if has_block(result.entries, block) {
+      folds_best_first(block.body, items, block.start, block.start + block.unit, Limits {
+        max_block,
+        min_count,
+      })
     }
   }
 
@@ -124,3 +137,40 @@ spec fn keys_repeat(items: [Item], start: Size, size: Int, unit: Int) -> Bool {
     and start + size <= items.size
     and every at in start + unit..start + size { items[at].key == items[at - unit].key }
 }
+
+// Whether each repeat in `start..end` that could be folded shares an item with one of these
+// entries that's a block and saves more lines, or saves as many and starts no later. A repeat that
+// was folded is its own such block.
+spec fn folds_best_first(
+  entries: [Entry],
+  items: [Item],
+  start: Int,
+  end: Int,
+  limits: Limits,
+) -> Bool {
+  every repeat: Repeat {
+    if start <= repeat.start
+        and repeat.start + repeat.unit * repeat.count <= end
+        and could_be_folded(items, repeat, limits) {
+      any entry in entries { entry is :block(block) and displaces(block, repeat) }
+    }
+  }
+}
+
+spec fn could_be_folded(items: [Item], repeat: Repeat, limits: Limits) -> Bool {
+  size = repeat.unit * repeat.count
+  keys_repeat(items, repeat.start, size, repeat.unit)
+    and (every at in repeat.start..repeat.start + size { not items[at].is_important })
+    and repeat.unit <= limits.max_block
+    and repeat.count >= limits.min_count
+    and lines_saved(repeat.unit, repeat.count) >= 1
+}
+
+spec fn displaces(block: Block, repeat: Repeat) -> Bool {
+  lead = lines_saved(block.unit, block.count) - lines_saved(repeat.unit, repeat.count)
+  block.start < repeat.start + repeat.unit * repeat.count
+    and repeat.start < block.start + block.unit * block.count
+    and (lead > 0 or (lead == 0 and block.start <= repeat.start))
+}
+
+spec fn lines_saved(unit: Int, count: Int) -> Int { unit * count - (1 + unit) }

@@ -338,3 +338,17 @@ proof fn chosen_are_apart(chosen: Chosen) {
     prove chosen.owners[later] != i or chosen.owners[later] != j
   }
 }
+
+// Each pass of the loop drops a run or shortens one, so this shrinks.
+spec fn total_length(runs: [Run]) -> Int {
+  claim result >= 0
+
+  runs.sum(run => run.end - run.start)
+}
+
+proof fn length_is_kept(runs: [Run], others: [Run], run: Run) {
+  require is_permutation(runs, others + [run])
+  claim total_length(runs) == total_length(others) + run.end - run.start
+
+  permutation_sum(runs, others + [run], each => each.end - each.start)
+}

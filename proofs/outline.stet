@@ -174,3 +174,69 @@ proof fn one_more_repetition(
   prove every i, at in in_first { positions[earlier.size + i] == at + block.unit * index }
   prove every i, at in earlier { positions[i] == at }
 }
+
+spec fn has_greedy_bodies(entries: [Entry], ids: [Size], limits: Limits) -> Bool {
+  every entry in entries {
+    if entry is :block(block) {
+      is_greedy(block.body, ids, block.start, block.start + block.unit, limits)
+        and has_greedy_bodies(block.body, ids, limits)
+    }
+  }
+}
+
+proof fn each_body_is_greedy(entries: [Entry], wanted: Block, ids: [Size], limits: Limits) {
+  require has_greedy_bodies(entries, ids, limits), has_block(entries, wanted)
+  claim is_greedy(wanted.body, ids, wanted.start, wanted.start + wanted.unit, limits)
+
+  prove every entry in entries {
+    if entry is :block(block) and has_block(block.body, wanted) {
+      is_greedy(wanted.body, ids, wanted.start, wanted.start + wanted.unit, limits)
+    }
+  } by {
+    if entry is :block(inner) { each_body_is_greedy(inner.body, wanted, ids, limits) }
+  }
+}
+
+// Whether the entries have a block for a repeat that was found in a slice starting at `offset`.
+spec fn has_repeat(entries: [Entry], repeat: Repeat, offset: Int) -> Bool {
+  any entry in entries {
+    entry is :block(block)
+      and block.start == offset + repeat.start
+      and block.unit == repeat.unit
+      and block.count == repeat.count
+  }
+}
+
+proof fn period_in_slice(ids: [Size], start: Int, end: Int, from: Int, to: Int, unit: Int) {
+  require 0 <= start <= from <= to <= end <= ids.size
+  claim has_period(ids[start..end], from - start, to - start, unit)
+    == has_period(ids, from, to, unit)
+
+  prove every at in from..to { ids[start..end][at - start] == ids[at] }
+}
+
+proof fn blocks_are_greedy(
+  entries: [Entry],
+  repeats: [Repeat],
+  ids: [Size],
+  start: Int,
+  end: Int,
+  limits: Limits,
+) {
+  require 0 <= start <= end <= ids.size
+  require every repeat in repeats { has_repeat(entries, repeat, start) }
+  require every rival: Repeat {
+    if could_fold(ids[start..end], rival, limits) { is_settled(repeats, rival) }
+  }
+
+  claim is_greedy(entries, ids, start, end, limits)
+
+  prove every rival: Repeat {
+    if could_fold(ids, rival, limits) and start <= rival.start and choice.end_of(rival) <= end {
+      any entry in entries { entry is :block(block) and prevails(repeat_of(block), rival) }
+    }
+  } by {
+    period_in_slice(ids, start, end, rival.start, choice.end_of(rival), rival.unit)
+    prove is_settled(repeats, Repeat { ..rival, start: rival.start - start })
+  }
+}
