@@ -101,6 +101,7 @@ fn entries_of(ids: [Size], start: Size, end: Size, limits: Limits) -> List<Entry
   claim tiles(result, start, end) and obeys_rules(result, ids, limits)
   claim is_greedy(result, ids, start, end, limits) and has_greedy_bodies(result, ids, limits)
   claim terminates
+  claim never panics except ["deep recursion"]
   decreases end - start
 
   repeats = choose_repeats(ids[start..end], limits)
@@ -110,7 +111,10 @@ fn entries_of(ids: [Size], start: Size, end: Size, limits: Limits) -> List<Entry
     invariant has_greedy_bodies(entries, ids, limits)
     invariant every i in 0..done { has_repeat(entries, repeats[i], start) }
 
+    invariant next == if done == 0 { start } else { start + choice.end_of(repeats[done - 1]) }
+
     spec earlier = entries
+    proof may_fold_in_whole(ids, start, end, chosen, limits)
     repeat = Repeat { ..chosen, start: start + chosen.start }
     if repeat.start < next or repeat.end() > end or not is_foldable(ids, repeat, limits) {
       panic("the search chose a repeat that can't be folded")

@@ -8,6 +8,10 @@ import ./rules { Limits, Repeat }
 pub data Item { key: Text, is_important: Bool }
 
 pub fn fold_items(items: [Item], max_block: Limit, min_count: Limit) -> Outline {
+  // It always returns. Each level of recursion halves the items, but the prover doesn't count them.
+  claim terminates
+  claim never panics except ["deep recursion"]
+
   // Every item belongs to exactly one entry, in order.
   claim result.size == items.size and tiles(result.entries, 0, items.size)
 

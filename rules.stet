@@ -1,5 +1,5 @@
-// What may be folded. The search isn't proved, so each repeat that it proposes has to pass
-// `is_foldable`, and the package's claims rest on that alone.
+// What may be folded. Each repeat that the search proposes has to pass `is_foldable`. It's proved
+// that they all do, but the check keeps an outline sound while someone is changing the search.
 
 pub type Limit = Int where it >= 0
 

@@ -240,3 +240,18 @@ proof fn blocks_are_greedy(
     prove is_settled(repeats, Repeat { ..rival, start: rival.start - start })
   }
 }
+
+// What may be folded in a slice may be folded in the whole list, so the check never refuses it.
+proof fn may_fold_in_whole(ids: [Size], start: Int, end: Int, repeat: Repeat, limits: Limits) {
+  require 0 <= start <= end <= ids.size
+  require may_fold(ids[start..end], repeat.start, repeat.unit, repeat.count, limits)
+  claim may_fold(ids, start + repeat.start, repeat.unit, repeat.count, limits)
+
+  from = start + repeat.start
+  period_in_slice(ids, start, end, from, start + choice.end_of(repeat), repeat.unit)
+  prove every shorter in 1..repeat.unit {
+    repeat.unit % shorter != 0 or not has_period(ids, from, from + repeat.unit, shorter)
+  } by {
+    period_in_slice(ids, start, end, from, from + repeat.unit, shorter)
+  }
+}
