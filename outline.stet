@@ -17,6 +17,7 @@ pub type Block {
   pub readonly body: List<Entry>,
 }
   claim @unit >= 1 and @count >= 2 and tiles(@body, @start, @start + @unit)
+  claim @start + @unit * @count <= Size.largest()
 
 // The outline of a list that has `size` items.
 pub type Outline { pub readonly size: Size, pub readonly entries: List<Entry> }
@@ -51,10 +52,12 @@ pub fn Block.repetition(self, index: Size) -> List<Entry> {
   claim is_moved(result, @body, index * @unit)
   claim tiles(result, @start + index * @unit, @start + (index + 1) * @unit)
 
+  proof tiles_are_in_order(@body, @start, @start + @unit)
   shifted(@body, index * @unit)
 }
 
 fn shifted(entries: [Entry], distance: Size) -> List<Entry> {
+  proved require every entry in entries { end_of(entry) + distance <= Size.largest() }
   claim is_moved(result, entries, distance)
 
   var moved = List<Entry>()
@@ -62,6 +65,7 @@ fn shifted(entries: [Entry], distance: Size) -> List<Entry> {
     match entry {
       :item(at) => moved.push(:item(at + distance))
       :block(block) => {
+        proof tiles_are_in_order(block.body, block.start, block.start + block.unit)
         body = shifted(block.body, distance)
         moved.push(:block(Block { ..block, start: block.start + distance, body }))
       }
@@ -228,11 +232,11 @@ fn positions_in(entries: [Entry], position: Size) -> List<Size> {
   proved require not entries.is_empty()
   spec start = start_of(entries[0])
   spec end = end_of(entries[entries.size - 1])
-  proved require tiles(entries, start, end) and start <= position < end
+  proved require tiles(entries, start, end) and start <= position < end <= Size.largest()
   claim lists_line(result, entries, start, end, line_of(entries, position))
 
-  holder = entries.partition_point(entry => entry.end() <= position)
   proof tiles_are_in_order(entries, start, end)
+  holder = entries.partition_point(entry => entry.end() <= position)
   prove holder < entries.size and holds(entries[holder], position)
   proof line_stays_in_entry(entries, start, end, holder, position)
   proof line_is_in_holder(entries, start, end, holder, position)

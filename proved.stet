@@ -64,6 +64,9 @@ pub fn fold_items(items: [Item], max_block: Limit, min_count: Limit) -> Outline 
 
 // This holds of any outline, however it was made.
 pub fn expand_outline(folded: Outline) -> List<Size> {
+  claim terminates
+  claim never panics except ["deep recursion"]
+
   // Expanding an outline gives only its own lines, and gives each one in its own place.
   claim every line in result { has_line(folded.entries, line) }
   claim every line: Size {
@@ -81,6 +84,8 @@ pub fn expand_outline(folded: Outline) -> List<Size> {
 
 pub fn positions_on_line(folded: Outline, position: Size) -> List<Size> {
   require position < folded.size
+  claim terminates
+  claim never panics except ["deep recursion"]
 
   // The positions on a line are just those that expand to it, once each and in order.
   claim every i in 1..result.size { result[i - 1] < result[i] }
@@ -100,6 +105,7 @@ pub fn open_down_to(folded: Outline, position: Size) -> Entry {
   // That reaches every item.
   claim result is :item(at) and at == position
   claim terminates
+  claim never panics except ["deep recursion"]
 
   var entries = folded.entries
   spec var start = 0
