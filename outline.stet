@@ -28,6 +28,8 @@ Outline is Equal
 
 // The position of an entry's first item.
 pub fn Entry.start(self) -> Size {
+  claim result == start_of(self)
+
   match self {
     :item(at) => at
     :block(block) => block.start
@@ -36,6 +38,8 @@ pub fn Entry.start(self) -> Size {
 
 // The position after an entry's last item.
 pub fn Entry.end(self) -> Size {
+  claim result == end_of(self)
+
   match self {
     :item(at) => at + 1
     :block(block) => block.end()
@@ -43,7 +47,11 @@ pub fn Entry.end(self) -> Size {
 }
 
 // The position after the last repetition.
-pub fn Block.end(self) -> Size { @start + @unit * @count }
+pub fn Block.end(self) -> Size {
+  claim result == end_of(:block(self))
+
+  @start + @unit * @count
+}
 
 // Returns the outline of one repetition, counting from 0, as a viewer needs when a fold is opened.
 // It's the body, with that repetition's positions.
