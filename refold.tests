@@ -1,3 +1,5 @@
+import sim
+import tasks
 import ./model { is_repetition, plain_outline }
 import ./samples { Steps, all_words, grown_word }
 
@@ -54,6 +56,14 @@ test "the limits may be as large as an Int" {
   expect folded("abab", Int.max_value(), Int.max_value()) == "abab"
 }
 
+test "a negative limit panics" {
+  sim.allow_panics(1)
+  (max_block, min_count) = each((-1, 2), (9, -1))
+  expect tasks.isolated(
+    () => fold([1, 1, 1], n => n, max_block, min_count).size
+  ) fails tasks.StopReport { reason: :panic, .. }
+}
+
 test "a block is tied to its original positions" {
   [:item(0), :block(outer), :item(11)] = fold_word("xbaaacbaaacy").entries else panic("no block")
   expect (outer.start, outer.unit, outer.count, outer.end()) == (1, 5, 2, 11)
@@ -76,6 +86,17 @@ test "a repetition can be opened, and so can the blocks inside it" {
   expect outer.repetition(0) == outer.body
   [:item(6), :block(inner), :item(10)] = outer.repetition(1) else panic("not the second one")
   expect inner.repetition(2) == [:item(9)]
+}
+
+test "a position or a repetition that isn't there panics" {
+  sim.allow_panics(2)
+  result = fold_word("aaab")
+  [:block(block), _] = result.entries else panic("no block")
+  expect tasks.isolated(() => result.positions_of(4)) fails tasks.StopReport { reason: :panic, .. }
+  expect tasks.isolated(() => block.repetition(3).size) fails tasks.StopReport {
+    reason: :panic,
+    ..,
+  }
 }
 
 test "a key can leave out a timestamp" {
@@ -114,6 +135,7 @@ fn expect_rules(word: Str, max_block: Limit, min_count: Limit) {
   expect result.size == word.size
   expect result.expand().map(at => word[at].lower_ascii()) == word.lower_ascii().bytes
   expect_all_reachable(result)
+  expect read_out(result.render(at => word[at..at + 1]).lines()) == word
   for block in blocks_in(result.entries) {
     expect block.count >= min_count and block.unit <= max_block
     expect 1 + lines_in(block.body) < block.count * lines_in(block.body)
@@ -144,6 +166,29 @@ fn opened(entries: [Entry]) -> List<Size> {
   }
 
   positions
+}
+
+// Reads a rendered outline of letters as a person would, saying each block as often as it's told
+// to.
+fn read_out(lines: [Str]) -> Text {
+  var word = "", at = 0
+  while at < lines.size {
+    line = lines[at]
+    at += 1
+    if line.strip_suffix(" times:")?.to_int() is some(count) {
+      var body = List<Str>()
+      while lines.get(at)?.strip_prefix("| ") is some(inner) {
+        body.push(inner)
+        at += 1
+      }
+
+      word.add(read_out(body).repeat(count))
+    } else {
+      word.add(line)
+    }
+  }
+
+  word
 }
 
 fn blocks_in(entries: [Entry]) -> List<Block> {

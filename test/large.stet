@@ -55,7 +55,14 @@ fn main() {
     began = Clock.monotonic()
     outline = refold.fold(items, item => item, max_block: items.size)
     elapsed = Clock.monotonic() - began
-    if outline.expand().map(at => items[at]) != items { panic("{shape.name} expands wrongly") }
+    shown = outline.expand()
+    if shown.map(at => items[at]) != items { panic("{shape.name} expands wrongly") }
+
+    // The proofs leave out the stack, and the first line is where blocks nest deepest.
+    if outline.positions_of(0).size != shown.count(line => line == 0) {
+      panic("{shape.name} has the wrong positions")
+    }
+
     lines = outline.render(at => "{items[at]}").count("\n")
     Console.print("{shape.name}: {items.size} items in {lines} lines, {elapsed.ms()} ms")
   }
