@@ -112,22 +112,20 @@ fn Chosen.in_order(self) -> List<Repeat> {
 
 // Returns what's left of a run, or none if all of it has been taken.
 //
-// Only its ends need a look. By Fine and Wilf's theorem, a different repeat that lies inside a run
-// is shorter than their two units together, so it saves less and can't have been chosen first.
+// Only its ends need a look. A repeat that lies inside a run is shorter than their two units
+// together, so it saves less and can't have been chosen first. `run_is_free` proves that.
 fn Chosen.free_part(self, run: Run) -> Run? {
   proved require run.end <= @owners.size
   claim is_rest_of(@owners, run, result)
 
   var start = run.start, end = run.end
   while start < end and @owners[start] is some(owner) {
-    invariant start >= run.start and is_taken(@owners, run.start, start)
     decreases @owners.size - start
 
     start = @repeats[owner].end()
   }
 
   while start < end and @owners[end - 1] is some(owner) {
-    invariant end <= run.end and is_taken(@owners, end, run.end)
     decreases end
 
     end = @repeats[owner].start

@@ -60,7 +60,6 @@ pub fn Block.repetition(self, index: Size) -> List<Entry> {
   claim is_moved(result, @body, index * @unit)
   claim tiles(result, @start + index * @unit, @start + (index + 1) * @unit)
 
-  proof tiles_are_in_order(@body, @start, @start + @unit)
   shifted(@body, index * @unit)
 }
 
@@ -121,11 +120,8 @@ fn entries_of(ids: [Size], start: Size, end: Size, limits: Limits) -> List<Entry
   for done, chosen in repeats {
     invariant tiles(entries, start, next) and obeys_rules(entries, ids, limits)
     invariant has_greedy_bodies(entries, ids, limits)
-    invariant every i in 0..done { has_repeat(entries, repeats[i], start) }
-
     invariant next == if done == 0 { start } else { start + choice.end_of(repeats[done - 1]) }
 
-    spec earlier = entries
     proof may_fold_in_whole(ids, start, end, chosen, limits)
     repeat = Repeat { ..chosen, start: start + chosen.start }
     if repeat.start < next or repeat.end() > end or not is_foldable(ids, repeat, limits) {
@@ -143,7 +139,6 @@ fn entries_of(ids: [Size], start: Size, end: Size, limits: Limits) -> List<Entry
       body,
     }))
 
-    prove earlier.is_prefix_of(entries)
     next = repeat.end()
   }
 
@@ -191,8 +186,6 @@ fn add_expansion(edit shown: List<Size>, entries: [Entry]) {
 
   for i, entry in entries {
     invariant shown.size == if i == 0 { old shown.size } else { end_of(entries[i - 1]) }
-    invariant (old shown).is_prefix_of(shown)
-    invariant every at in old shown.size..shown.size { shown[at] == line_of(entries, at) }
 
     match entry {
       :item(at) => shown.push(at)
@@ -245,15 +238,11 @@ fn positions_in(entries: [Entry], position: Size) -> List<Size> {
 
   proof tiles_are_in_order(entries, start, end)
   holder = entries.partition_point(entry => entry.end() <= position)
-  prove holder < entries.size and holds(entries[holder], position)
   proof line_stays_in_entry(entries, start, end, holder, position)
-  proof line_is_in_holder(entries, start, end, holder, position)
   :block(block) = entries[holder] else return [position]
   in_first = positions_in(block.body, block.start + (position - block.start) % block.unit)
   prove every at in block.start..end_of(entries[holder]) {
     line_of(entries, at) == line_of(block.body, in_first_repetition(block, at))
-  } by {
-    line_is_in_holder(entries, start, end, holder, at)
   }
 
   in_every_repetition(block, in_first)
@@ -266,8 +255,6 @@ fn in_every_repetition(block: Block, in_first: [Size]) -> List<Size> {
 
   var positions = List<Size>()
   for index in 0..block.count {
-    invariant lists_places(positions, block, in_first, block.start + block.unit * index)
-
     spec earlier = positions
     for done, at in in_first {
       invariant positions.size == earlier.size + done and earlier.is_prefix_of(positions)
@@ -277,8 +264,6 @@ fn in_every_repetition(block: Block, in_first: [Size]) -> List<Size> {
 
       positions.push(at + index * block.unit)
     }
-
-    proof one_more_repetition(earlier, positions, block, in_first, index)
   }
 
   positions

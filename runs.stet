@@ -70,7 +70,6 @@ fn Search.add_runs_across(edit self, low: Size, middle: Size, high: Size) {
   behind_right = behind.matches_in(@reversed[size - middle - right_reach..size - low], right_reach)
 
   for unit in 1..=right_reach {
-    invariant (old @found).is_prefix_of(@found)
     invariant every wanted: Run {
       if is_run(@ids, wanted, unit - 1)
           and low <= wanted.start < middle
@@ -92,12 +91,13 @@ fn Search.add_runs_across(edit self, low: Size, middle: Size, high: Size) {
       middle - start,
     )
     prove is_stretch(@ids, run, low, high)
+
+    // No other run of this unit can cover the unit after the middle, so none is missed.
     proof stretch_is_the_only_run(@ids, run, low, high, middle)
     if start < middle and is_whole_run(@ids, run) { @found.push(run) }
   }
 
   for unit in 1..=left_reach {
-    invariant (old @found).is_prefix_of(@found)
     invariant every wanted: Run {
       if is_run(@ids, wanted, @max_unit)
           and low <= wanted.start < middle < wanted.end <= high
@@ -111,6 +111,8 @@ fn Search.add_runs_across(edit self, low: Size, middle: Size, high: Size) {
     proof match_ahead(@ids, middle, high, middle - left_reach, left_reach - unit, end - middle)
     proof match_behind(@ids, @reversed, low, middle, middle, unit, behind.overlaps[unit])
     prove is_stretch(@ids, run, low, high)
+
+    // Likewise for the unit before the middle.
     proof stretch_is_the_only_run(@ids, run, low, high, middle - unit)
 
     // One that also has a whole unit after the middle was added above.
@@ -135,15 +137,7 @@ fn Pattern.new(ids: [Size], max_shift: Limit) -> Pattern {
   claim result.ids == ids and result.overlaps.size == min(max_shift, ids.size) + 1
 
   var overlaps = List<Size>.filled(min(max_shift, ids.size) + 1, ids.size), known = Match {}
-  for shift in 1..overlaps.size {
-    invariant overlaps.size == min(max_shift, ids.size) + 1
-    invariant every done in 0..shift { is_longest_match(ids, ids, done, overlaps[done]) }
-    invariant is_match(ids, ids, known.start, known.end - known.start)
-    invariant known.end == 0 or 1 <= known.start < shift
-
-    overlaps[shift] = known.advance(ids, overlaps, ids, shift)
-  }
-
+  for shift in 1..overlaps.size { overlaps[shift] = known.advance(ids, overlaps, ids, shift) }
   Pattern { ids, overlaps }
 }
 
@@ -155,11 +149,7 @@ fn Pattern.matches_in(self, text: [Size], count: Size) -> List<Size> {
   claim every at, size in result { is_longest_match(@ids, text, at, size) }
 
   var known = Match {}
-  List.filled_by(count, at => {
-    invariant known.start <= at and is_match(@ids, text, known.start, known.end - known.start)
-
-    known.advance(@ids, @overlaps, text, at)
-  })
+  List.filled_by(count, at => known.advance(@ids, @overlaps, text, at))
 }
 
 // A part of a text that's known to equal the start of a pattern.
@@ -178,8 +168,6 @@ fn Match.advance(edit self, pattern: [Size], overlaps: [Size], text: [Size], at:
 
   var size = if at < @end { min(overlaps[at - @start], @end - at) } else { 0 }
   while size < pattern.size and at + size < text.size and pattern[size] == text[at + size] {
-    invariant is_match(pattern, text, at, size)
-
     size += 1
   }
 

@@ -51,11 +51,6 @@ spec fn is_on_track(ids: [Size], limits: Limits, chosen: [Repeat], waiting: [Run
     }
 }
 
-proof fn whole_repetitions(run: Run) {
-  claim repeat_in(run).start == run.start and repeat_in(run).unit == run.unit
-  claim run.end - run.unit < end_of(repeat_in(run)) <= run.end
-}
-
 proof fn run_is_as_good(run: Run, rival: Repeat) {
   require contains(run, rival)
   claim rival.count <= repeat_in(run).count and saving(rival) <= saving(repeat_in(run))
@@ -81,8 +76,6 @@ proof fn grows_to_a_run(ids: [Size], found: [Run], max_unit: Int, part: Run) {
     grows_to_a_run(ids, found, max_unit, Run { ..part, start: part.start - 1 })
   } else if part.end < ids.size and ids[part.end] == ids[part.end - part.unit] {
     grows_to_a_run(ids, found, max_unit, Run { ..part, end: part.end + 1 })
-  } else {
-    prove is_run(ids, part, max_unit)
   }
 }
 
@@ -96,23 +89,14 @@ proof fn starts_on_track(ids: [Size], limits: Limits, found: [Run], worthwhile: 
   require worthwhile == found.filter(run => limits.allow(repeat_in(run)))
   claim is_on_track(ids, limits, [], worthwhile)
 
-  prove every run in worthwhile { is_worthwhile(ids, run, limits) } by { whole_repetitions(run) }
   prove every rival: Repeat {
     if could_fold(ids, rival, limits) { is_waiting(worthwhile, rival) }
   } by {
-    prove rival.count >= 2
     grows_to_a_run(ids, found, limits.max_block, Run {
       start: rival.start,
       end: end_of(rival),
       unit: rival.unit,
     })
-
-    prove every run in found {
-      if contains(run, rival) { worthwhile.has(run) }
-    } by {
-      run_is_as_good(run, rival)
-      whole_repetitions(run)
-    }
   }
 }
 
@@ -125,8 +109,6 @@ proof fn order_is_ignored(
 ) {
   require is_on_track(ids, limits, chosen, waiting), is_permutation(reordered, waiting)
   claim is_on_track(ids, limits, chosen, reordered)
-
-  permutation_has_same_items(reordered, waiting)
 }
 
 // A rival inside a waiting run has lost if any of its ids is taken.
@@ -134,9 +116,6 @@ proof fn loses_to_owner(chosen: Chosen, run: Run, rival: Repeat, at: Int) {
   require every repeat in chosen.repeats { not ranks_above(repeat_in(run), repeat) }
   require contains(run, rival), covers(rival, at), at < chosen.owners.size
   claim chosen.owners[at] is none or is_settled(chosen.repeats, rival)
-
-  run_is_as_good(run, rival)
-  if chosen.owners[at] is some(owner) { prove prevails(chosen.repeats[owner], rival) }
 }
 
 // So one that hasn't lost is inside what's left of that run.
@@ -150,11 +129,6 @@ proof fn rival_is_in_rest(ids: [Size], limits: Limits, chosen: Chosen, run: Run,
     }
   } by {
     loses_to_owner(chosen, run, rival, rival.start)
-    loses_to_owner(chosen, run, rival, end_of(rival) - 1)
-    if rest is some(free) and contains(free, rival) {
-      run_is_as_good(free, rival)
-      whole_repetitions(free)
-    }
   }
 }
 
@@ -188,10 +162,7 @@ proof fn trimming_keeps_track(
   claim is_on_track(ids, limits, chosen.repeats, others + [rest])
 
   rival_is_in_rest(ids, limits, chosen, run, rest)
-  whole_repetitions(rest)
   run_is_as_good(run, repeat_in(rest))
-  prove is_worthwhile(ids, run, limits)
-  prove is_worthwhile(ids, rest, limits)
 }
 
 proof fn choosing_keeps_track(
@@ -204,13 +175,6 @@ proof fn choosing_keeps_track(
   require is_on_track(ids, limits, chosen, others + [run]), is_shortest(ids, run.start, run.unit)
   require every other in others { not ranks_above(repeat_in(other), repeat_in(run)) }
   claim is_on_track(ids, limits, chosen + [repeat_in(run)], others)
-
-  whole_repetitions(run)
-  prove every rival: Repeat {
-    if could_fold(ids, rival, limits) and contains(run, rival) { prevails(repeat_in(run), rival) }
-  } by {
-    run_is_as_good(run, rival)
-  }
 }
 
 // A rival that ranks above every waiting run has lost to a chosen repeat.
@@ -224,10 +188,6 @@ proof fn better_rival_is_settled(
   require is_on_track(ids, limits, chosen, waiting), could_fold(ids, rival, limits)
   require every run in waiting { ranks_above(rival, repeat_in(run)) }
   claim is_settled(chosen, rival)
-
-  prove every run in waiting { not contains(run, rival) } by {
-    if contains(run, rival) { run_is_as_good(run, rival) }
-  }
 }
 
 // A run whose ends are free is free all through. The first chosen repeat inside it would be at
@@ -239,14 +199,11 @@ proof fn run_is_free(ids: [Size], limits: Limits, chosen: Chosen, others: [Run],
   claim is_free(chosen.owners, run.start, run.end)
   claim run.start < end_of(repeat_in(run)) <= run.end
 
-  whole_repetitions(run)
-  prove is_worthwhile(ids, run, limits)
   prove every at in run.start..run.end { chosen.owners[at] is none } by {
     if at > run.start and chosen.owners[at] is some(owner) {
       inner = chosen.repeats[owner]
-      prove chosen.owners[at - 1] is none
-      prove inner.start == at and end_of(inner) < run.end
-      prove not ranks_above(repeat_in(run), inner)
+
+      // This is where its length matters.
       repeats_from_earlier(ids, limits, run, inner)
       earlier = Repeat { ..inner, start: at - 1 }
       better_rival_is_settled(ids, limits, chosen.repeats, others + [run], earlier)
@@ -262,13 +219,8 @@ proof fn repeats_from_earlier(ids: [Size], limits: Limits, run: Run, inner: Repe
   require run.start < inner.start, end_of(inner) <= run.end, saving(inner) >= saving(repeat_in(run))
   claim is_candidate(ids, inner.start - 1, inner.unit, inner.count, limits)
 
-  prove repeat_in(run).count >= 2
+  // It has room to step on by the run's unit, then by its own, and then back by the run's.
   prove inner.unit * inner.count >= run.unit + inner.unit
-
-  before = inner.start - 1
-  prove ids[before] == ids[before + run.unit]
-  prove ids[before + run.unit] == ids[before + run.unit + inner.unit]
-  prove ids[before + run.unit + inner.unit] == ids[before + inner.unit]
 }
 
 // If the best run's unit were a repetition, the shorter unit would cover the same free ids and
@@ -285,8 +237,6 @@ proof fn best_run_is_shortest(
   require every other in others { not ranks_above(repeat_in(other), repeat_in(run)) }
   claim is_shortest(ids, run.start, run.unit)
 
-  whole_repetitions(run)
-  prove is_worthwhile(ids, run, limits)
   best = repeat_in(run)
   prove every shorter in 1..run.unit {
     run.unit % shorter != 0 or not has_period(ids, run.start, run.start + run.unit, shorter)
@@ -294,8 +244,6 @@ proof fn best_run_is_shortest(
     if run.unit % shorter == 0 and has_period(ids, run.start, run.start + run.unit, shorter) {
       shorter_period_goes_on(ids, run.start, end_of(best), run.unit, shorter)
       count = run.unit / shorter * best.count
-      prove shorter * count == run.unit * best.count
-      prove best.count <= count <= run.unit * best.count
       finer = Repeat { start: run.start, unit: shorter, count }
       better_rival_is_settled(ids, limits, chosen.repeats, others + [run], finer)
       prove every index, winner in chosen.repeats { not prevails(winner, finer) } by {
@@ -311,9 +259,7 @@ proof fn shorter_period_goes_on(ids: [Size], start: Int, end: Int, unit: Int, sh
   claim has_period(ids, start, end, shorter)
 
   prove every at in start + shorter..end { ids[at] == ids[at - shorter] } by {
-    if at >= start + unit + shorter {
-      prove ids[at - unit] == ids[at - unit - shorter]
-    } else if at >= start + unit {
+    if start + unit <= at < start + unit + shorter {
       same_after_periods(ids, start, start + unit, shorter, at - unit, unit / shorter - 1)
     }
   }
@@ -333,9 +279,6 @@ proof fn chosen_are_apart(chosen: Chosen) {
       end_of(chosen.repeats[i]) <= chosen.repeats[j].start
         or end_of(chosen.repeats[j]) <= chosen.repeats[i].start
     }
-  } by {
-    later = max(chosen.repeats[i].start, chosen.repeats[j].start)
-    prove chosen.owners[later] != i or chosen.owners[later] != j
   }
 }
 
@@ -349,6 +292,4 @@ spec fn total_length(runs: [Run]) -> Int {
 proof fn length_is_kept(runs: [Run], others: [Run], run: Run) {
   require is_permutation(runs, others + [run])
   claim total_length(runs) == total_length(others) + run.end - run.start
-
-  permutation_sum(runs, others + [run], each => each.end - each.start)
 }

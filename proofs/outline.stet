@@ -92,15 +92,8 @@ pub proof fn line_shows_itself(entries: [Entry], start: Int, end: Int, line: Int
   } by {
     if entry is :block(inner) {
       line_shows_itself(inner.body, inner.start, inner.start + inner.unit, line)
-      same_place_in_earlier_repetition(inner, line)
       line_is_in_holder(entries, start, end, i, line)
     }
-  }
-
-  prove every i, entry in entries {
-    if entry is :item(at) and at == line { line_of(entries, line) == line }
-  } by {
-    line_is_in_holder(entries, start, end, i, line)
   }
 }
 
@@ -110,12 +103,8 @@ proof fn line_stays_in_entry(entries: [Entry], start: Int, end: Int, index: Int,
   claim every other in start..end {
     if line_of(entries, other) == line_of(entries, position) { holds(entries[index], other) }
   } by {
-    tiles_hold(entries, start, end, other)
     tiles_are_in_order(entries, start, end)
     holder_has_the_line(entries, start, end, index, position)
-    if entries.find_where(entry => holds(entry, other)) is some(other_index) {
-      holder_has_the_line(entries, start, end, other_index, other)
-    }
   }
 }
 
@@ -141,38 +130,6 @@ spec fn lists_places(positions: [Size], block: Block, in_first: [Size], end: Int
     and every at in block.start..end {
       if has_position(in_first, in_first_repetition(block, at)) { has_position(positions, at) }
     }
-}
-
-proof fn place_in_repetition(block: Block, index: Int, position: Int) {
-  require index >= 0, 0 <= position - block.start - block.unit * index < block.unit
-  claim in_first_repetition(block, position) == position - block.unit * index
-}
-
-proof fn one_more_repetition(
-  earlier: [Size],
-  positions: [Size],
-  block: Block,
-  in_first: [Size],
-  index: Int,
-) {
-  require index >= 0, is_rising(in_first, block.start, block.start + block.unit)
-  require lists_places(earlier, block, in_first, block.start + block.unit * index)
-  require positions.size == earlier.size + in_first.size, earlier.is_prefix_of(positions)
-  require every i in earlier.size..positions.size {
-    positions[i] == in_first[i - earlier.size] + index * block.unit
-  }
-
-  claim lists_places(positions, block, in_first, block.start + block.unit * (index + 1))
-
-  from = block.start + block.unit * index
-  prove every at in from..from + block.unit {
-    in_first_repetition(block, at) == at - block.unit * index
-  } by {
-    place_in_repetition(block, index, at)
-  }
-
-  prove every i, at in in_first { positions[earlier.size + i] == at + block.unit * index }
-  prove every i, at in earlier { positions[i] == at }
 }
 
 spec fn has_greedy_bodies(entries: [Entry], ids: [Size], limits: Limits) -> Bool {
@@ -207,14 +164,6 @@ spec fn has_repeat(entries: [Entry], repeat: Repeat, offset: Int) -> Bool {
   }
 }
 
-proof fn period_in_slice(ids: [Size], start: Int, end: Int, from: Int, to: Int, unit: Int) {
-  require 0 <= start <= from <= to <= end <= ids.size
-  claim has_period(ids[start..end], from - start, to - start, unit)
-    == has_period(ids, from, to, unit)
-
-  prove every at in from..to { ids[start..end][at - start] == ids[at] }
-}
-
 proof fn blocks_are_greedy(
   entries: [Entry],
   repeats: [Repeat],
@@ -236,7 +185,6 @@ proof fn blocks_are_greedy(
       any entry in entries { entry is :block(block) and prevails(repeat_of(block), rival) }
     }
   } by {
-    period_in_slice(ids, start, end, rival.start, choice.end_of(rival), rival.unit)
     prove is_settled(repeats, Repeat { ..rival, start: rival.start - start })
   }
 }
@@ -246,12 +194,4 @@ proof fn may_fold_in_whole(ids: [Size], start: Int, end: Int, repeat: Repeat, li
   require 0 <= start <= end <= ids.size
   require may_fold(ids[start..end], repeat.start, repeat.unit, repeat.count, limits)
   claim may_fold(ids, start + repeat.start, repeat.unit, repeat.count, limits)
-
-  from = start + repeat.start
-  period_in_slice(ids, start, end, from, start + choice.end_of(repeat), repeat.unit)
-  prove every shorter in 1..repeat.unit {
-    repeat.unit % shorter != 0 or not has_period(ids, from, from + repeat.unit, shorter)
-  } by {
-    period_in_slice(ids, start, end, from, from + repeat.unit, shorter)
-  }
 }

@@ -32,13 +32,9 @@ proof fn match_behind(
   )
 
   spec other = text_end - offset
-  claim every at in middle - size..middle { ids[at] == ids[at - middle + other] } by {
-    prove reversed[ids.size - middle..ids.size - low][middle - 1 - at] == ids[at]
-  }
+  claim every at in middle - size..middle { ids[at] == ids[at - middle + other] }
 
-  claim every at in other - size..other { ids[at] == ids[at - other + middle] } by {
-    prove reversed[ids.size - middle..ids.size - low][other - 1 - at] == ids[at - other + middle]
-  }
+  claim every at in other - size..other { ids[at] == ids[at - other + middle] }
 
   claim min(middle, other) - size == low or ids[middle - size - 1] != ids[other - size - 1]
 }
