@@ -8,7 +8,7 @@ import ./rules { Limits, Repeat }
 pub data Item { key: Text, is_important: Bool }
 
 pub fn fold_items(items: [Item], max_block: Limit, min_count: Limit) -> Outline {
-  // It always returns. Each level of recursion halves the items, but the prover doesn't count them.
+  // It always returns, unless the stack runs out. Each level of recursion halves the items.
   claim terminates
   claim never panics except ["deep recursion"]
 
@@ -62,7 +62,7 @@ pub fn fold_items(items: [Item], max_block: Limit, min_count: Limit) -> Outline 
   fold(items, item => item.key, max_block, min_count, item => item.is_important)
 }
 
-// This holds of any outline, however it was made.
+// The next three hold of any outline, however it was made.
 pub fn expand_outline(folded: Outline) -> List<Size> {
   claim terminates
   claim never panics except ["deep recursion"]
