@@ -244,3 +244,9 @@ test "a label keeps its margin, however many lines it has" {
   expect result.render(_ => "one\n") == "3 times:\n| one\n"
   expect result.render(_ => "one\ntwo") == "3 times:\n| one\n| two\n"
 }
+
+test "an important line that begins with a bar isn't shown in the fold above it" {
+  log = ["retry", "retry", "retry", "| ValueError: disk full"]
+  result = fold(log, line => line, 9, is_important: line => line.contains("Error"))
+  expect result.render(at => log[at]) == "3 times:\n| retry\n\\| ValueError: disk full\n"
+}
