@@ -135,7 +135,7 @@ fn expect_rules(word: Str, max_block: Limit, min_count: Limit) {
   expect result.size == word.size
   expect result.expand().map(at => word[at].lower_ascii()) == word.lower_ascii().bytes
   expect_all_reachable(result)
-  expect read_out(result.render(at => word[at..at + 1]).lines()) == word
+  expect read_out(result.render(at => word[at..at + 1]).lines()).join("") == word
   for block in blocks_in(result.entries) {
     expect block.count >= min_count and block.unit <= max_block
     expect 1 + lines_in(block.body) < block.count * lines_in(block.body)
@@ -168,27 +168,32 @@ fn opened(entries: [Entry]) -> List<Size> {
   positions
 }
 
-// Reads a rendered outline of letters as a person would, saying each block as often as it's told
-// to.
-fn read_out(lines: [Str]) -> Text {
-  var word = "", at = 0
+// Reads a rendered outline as a person would. Lines behind a bar are a block, which is said as
+// often as the line above it tells. A backslash is dropped where it keeps a bar from being a
+// margin.
+fn read_out(lines: [Str]) -> List<Text> {
+  var said = List<Text>(), at = 0
   while at < lines.size {
     line = lines[at]
+    expect not line.starts_with("|")
     at += 1
-    if line.strip_suffix(" times:")?.to_int() is some(count) {
-      var body = List<Str>()
-      while lines.get(at)?.strip_prefix("| ") is some(inner) {
-        body.push(inner)
-        at += 1
-      }
+    var body = List<Str>()
+    while lines.get(at)?.strip_prefix("| ") is some(inner) {
+      body.push(inner)
+      at += 1
+    }
 
-      word.add(read_out(body).repeat(count))
+    if body.is_empty() {
+      (before, after_bar) = line.cut('|')
+      is_escaped = after_bar is not none and before.bytes.all(byte => byte == '\\')
+      said.push(if is_escaped { line[1..] } else { line })
     } else {
-      word.add(line)
+      count = line.strip_suffix(" times:")?.to_int() else panic("a block has no count")
+      for _ in 0..count { said.append(read_out(body)) }
     }
   }
 
-  word
+  said
 }
 
 fn blocks_in(entries: [Entry]) -> List<Block> {
@@ -249,4 +254,27 @@ test "an important line that begins with a bar isn't shown in the fold above it"
   log = ["retry", "retry", "retry", "| ValueError: disk full"]
   result = fold(log, line => line, 9, is_important: line => line.contains("Error"))
   expect result.render(at => log[at]) == "3 times:\n| retry\n\\| ValueError: disk full\n"
+}
+
+// What a label's lines are made of: all that `render` writes itself, and something that it doesn't.
+table Piece | text: Str {
+  bar       | "|"
+  margin    | "| "
+  space     | " "
+  backslash | "\\"
+  count     | "2 times:"
+  letter    | "x"
+}
+
+type Line = List<Piece> where it.size <= 3
+type Label = List<Line> where 1 <= it.size <= 3
+
+test "an outline reads back, whatever its labels say" (steps: Steps, labels: [Label; 3]) {
+  word = grown_word(steps)
+  lines_at = word.lower_ascii().bytes.map(letter => {
+    labels[letter - 'a'].map(line => line.map(piece => piece.text).join(""))
+  })
+
+  text = fold_word(word).render(at => lines_at[at].join("\n") + "\n")
+  expect read_out(text.lines()) == lines_at.join([])
 }
