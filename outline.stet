@@ -270,7 +270,8 @@ fn in_every_repetition(block: Block, in_first: [Size]) -> List<Size> {
 }
 
 // Returns the outline as text, with a line for each item and each block's count. `label` gives the
-// text of the item at a position. A label of several lines has each of them indented.
+// text of the item at a position. A label of several lines has each of them indented, and a line
+// that begins with a bar gets a backslash, so that it isn't taken for a part of the block above it.
 pub fn Outline.render(self, label: fn(Size) -> Text) -> Text {
   var text = ""
   add_lines(edit text, @entries, "", label)
@@ -281,7 +282,8 @@ fn add_lines(edit text: Text, entries: [Entry], margin: Str, label: fn(Size) -> 
   for entry in entries {
     match entry {
       :item(at) => for line in label(at).trim_suffix("\n").split('\n') {
-        text.add("{margin}{line}\n")
+        escape = if needs_backslash(line) { "\\" } else { "" }
+        text.add("{margin}{escape}{line}\n")
       }
       :block(block) => {
         text.add("{margin}{block.count} times:\n")
@@ -290,6 +292,9 @@ fn add_lines(edit text: Text, entries: [Entry], margin: Str, label: fn(Size) -> 
     }
   }
 }
+
+// A bar that's already behind backslashes gets one more, so that no two lines come out the same.
+fn needs_backslash(line: Str) -> Bool { line.get(line.skip(0, "\\")) == '|' }
 
 // The claims above are written in terms of these definitions.
 
