@@ -1,12 +1,10 @@
 // Folds a million items of each shape that's hard for a search, with no limit on a block's size. A
-// search that had become quadratic would take hours.
+// search that had become quadratic would take hours. work.sh counts the work at smaller sizes.
 
 import random
 import refold
 
-const size = 1_000_000
-
-type Shape =
+pub type Shape =
   | constant
   | three_calls
   | distinct
@@ -15,8 +13,9 @@ type Shape =
   | mirrored
   | growing
   | nested
+  | late_difference
 
-fn items_of(shape: Shape) -> List<Int> {
+fn items_of(shape: Shape, size: Size) -> List<Int> {
   var items = List<Int>(), rng = random.new(1)
   match shape {
     :constant => items = List.filled(size, 0)
@@ -43,15 +42,24 @@ fn items_of(shape: Shape) -> List<Int> {
 
     // Blocks inside blocks, as deep as they can go.
     :nested => while items.size < size { items.append(items + [items.size]) }
+
+    // Two repetitions of a block that has every shorter period until its last item.
+    :late_difference =>
+      items = List.filled_by(size, at => if (at + 1) % (size / 2) == 0 { 1 } else { 0 })
   }
 
   items.truncate(size)
   items
 }
 
+// What work.sh measures.
+pub fn fold_shape(shape: Shape, size: Size) -> Size {
+  refold.fold(items_of(shape, size), item => item, max_block: size).size
+}
+
 fn main() {
   for shape in Shape.all {
-    items = items_of(shape)
+    items = items_of(shape, 1_000_000)
     began = Clock.monotonic()
     outline = refold.fold(items, item => item, max_block: items.size)
     elapsed = Clock.monotonic() - began
