@@ -17,3 +17,8 @@ compare() {
 
 # These blocks have 55,439 items, which is a prime, and 55,440, which has 120 divisors.
 compare late_difference 110878 110880
+
+# Half of each size has more divisors than any smaller number.
+shapes=$(stet eval test/large.stet 'Shape.all.map(shape => shape.name).join(" ")')
+shapes=${shapes##*=> \"}
+for shape in ${shapes%\"}; do compare "$shape" 1440 1441440; done
