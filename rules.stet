@@ -1,6 +1,8 @@
 // What may be folded. Each repeat that the search proposes has to pass `is_foldable`. It's proved
 // that they all do, but the check keeps an outline sound while someone is changing the search.
 
+part proofs/rules
+
 pub type Limit = Int where it >= 0
 
 // What the caller allows: blocks of at most `max_block` items, repeated at least `min_count` times.
@@ -49,15 +51,33 @@ pub fn is_foldable(ids: [Size], repeat: Repeat, limits: Limits) -> Bool {
 
   Repeat { start, unit, .. } = repeat
   if not limits.allow(repeat) or not repeats_every(ids, start, repeat.end(), unit) { return false }
-  for shorter in 1..unit {
-    invariant every tried in 1..shorter {
-      unit % tried != 0 or not has_period(ids, start, start + unit, tried)
-    }
 
-    if unit % shorter == 0 and repeats_every(ids, start, start + unit, shorter) { return false }
+  // A block that's six equal parts is also two, so only primes are tried. At most log2(unit) of
+  // them divide it, which keeps folding within O(n log n).
+  for parts in 2..=unit {
+    invariant every tried in 2..parts { not splits_into(ids, start, unit, tried) }
+
+    if unit % parts != 0 { continue }
+    if factor_of(parts) is some(factor) {
+      proof splits_into_fewer(ids, start, unit, parts, factor)
+    } else if repeats_every(ids, start, start + unit, unit / parts) {
+      return false
+    }
   }
 
+  proof unsplit_is_shortest(ids, start, unit)
   true
+}
+
+// Returns none for a prime.
+fn factor_of(number: Size) -> Size? {
+  claim if result is some(factor) { 2 <= factor < number and number % factor == 0 }
+
+  for factor in 2..number {
+    if number % factor == 0 { return factor }
+  }
+
+  none
 }
 
 fn repeats_every(ids: [Size], start: Size, end: Size, unit: Size) -> Bool {

@@ -260,17 +260,9 @@ proof fn shorter_period_goes_on(ids: [Size], start: Int, end: Int, unit: Int, sh
 
   prove every at in start + shorter..end { ids[at] == ids[at - shorter] } by {
     if start + unit <= at < start + unit + shorter {
-      same_after_periods(ids, start, start + unit, shorter, at - unit, unit / shorter - 1)
+      rules.same_after_periods(ids, start, start + unit, shorter, at - unit, unit / shorter - 1)
     }
   }
-}
-
-proof fn same_after_periods(ids: [Size], start: Int, end: Int, unit: Int, at: Int, periods: Int) {
-  require has_period(ids, start, end, unit), periods >= 0, start <= at, at + unit * periods < end
-  claim ids[at + unit * periods] == ids[at]
-  decreases periods
-
-  if periods > 0 { same_after_periods(ids, start, end, unit, at, periods - 1) }
 }
 
 proof fn chosen_are_apart(chosen: Chosen) {
