@@ -65,7 +65,9 @@ pub fn Block.repetition(self, index: Size) -> List<Entry> {
 
 fn shifted(entries: [Entry], distance: Size) -> List<Entry> {
   proved require every entry in entries { end_of(entry) + distance <= Size.largest() }
+  proved require is_tiled(entries)
   claim is_moved(result, entries, distance)
+  decreases max_nesting(entries)
 
   var moved = List<Entry>()
   for entry in entries {
@@ -73,6 +75,7 @@ fn shifted(entries: [Entry], distance: Size) -> List<Entry> {
       :item(at) => moved.push(:item(at + distance))
       :block(block) => {
         proof tiles_are_in_order(block.body, block.start, block.start + block.unit)
+        proof body_nests_less(entries, block)
         body = shifted(block.body, distance)
         moved.push(:block(Block { ..block, start: block.start + distance, body }))
       }
@@ -113,7 +116,7 @@ fn entries_of(ids: [Size], start: Size, end: Size, limits: Limits) -> List<Entry
   claim is_greedy(result, ids, start, end, limits) and has_greedy_bodies(result, ids, limits)
   claim terminates
   claim never panics except ["deep recursion"]
-  decreases end - start
+  decreases (end - start).bit_width()
 
   repeats = choose_repeats(ids[start..end], limits)
   var entries = List<Entry>(), next = start
@@ -184,12 +187,15 @@ fn add_expansion(edit shown: List<Size>, entries: [Entry]) {
     if obeys_rules(entries, ids, limits) and stands_for(old shown, ids) { stands_for(shown, ids) }
   }
 
+  decreases max_nesting(entries)
+
   for i, entry in entries {
     invariant shown.size == if i == 0 { old shown.size } else { end_of(entries[i - 1]) }
 
     match entry {
       :item(at) => shown.push(at)
       :block(block) => {
+        proof body_nests_less(entries, block)
         add_expansion(edit shown, block.body)
         repeat_last(edit shown, block.unit, block.end())
         prove every at in block.start..shown.size {
@@ -235,11 +241,13 @@ fn positions_in(entries: [Entry], position: Size) -> List<Size> {
   spec end = end_of(entries[entries.size - 1])
   proved require tiles(entries, start, end) and start <= position < end <= Size.largest()
   claim lists_line(result, entries, start, end, line_of(entries, position))
+  decreases max_nesting(entries)
 
   proof tiles_are_in_order(entries, start, end)
   holder = entries.partition_point(entry => entry.end() <= position)
   proof line_stays_in_entry(entries, start, end, holder, position)
   :block(block) = entries[holder] else return [position]
+  proof body_nests_less(entries, block)
   in_first = positions_in(block.body, block.start + (position - block.start) % block.unit)
   prove every at in block.start..end_of(entries[holder]) {
     line_of(entries, at) == line_of(block.body, in_first_repetition(block, at))
@@ -279,6 +287,10 @@ pub fn Outline.render(self, label: fn(Size) -> Text) -> Text {
 }
 
 fn add_lines(edit text: Text, entries: [Entry], margin: Str, label: fn(Size) -> Text) {
+  proved require is_tiled(entries)
+  claim terminates
+  decreases max_nesting(entries)
+
   for entry in entries {
     match entry {
       :item(at) => for line in label(at).trim_suffix("\n").split('\n') {
@@ -287,6 +299,7 @@ fn add_lines(edit text: Text, entries: [Entry], margin: Str, label: fn(Size) -> 
       }
       :block(block) => {
         text.add("{margin}{block.count} times:\n")
+        proof body_nests_less(entries, block)
         add_lines(edit text, block.body, "{margin}| ", label)
       }
     }

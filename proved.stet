@@ -8,7 +8,8 @@ import ./rules { Limits, Repeat }
 pub data Item { key: Text, is_important: Bool }
 
 pub fn fold_items(items: [Item], max_block: Limit, min_count: Limit) -> Outline {
-  // It always returns, unless the stack runs out. Each level of recursion halves the items.
+  // It always returns, unless the stack runs out. Each level of recursion halves the items, as
+  // its `decreases` proves.
   claim terminates
   claim never panics except ["deep recursion"]
 

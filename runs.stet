@@ -41,7 +41,7 @@ fn Search.add_runs_within(edit self, low: Size, high: Size) {
     if is_run(@ids, run, @max_unit) and low <= run.start and run.end <= high { @found.has(run) }
   }
 
-  decreases high - low
+  decreases max(high - low - 1, 0).bit_width()
 
   if high - low < 2 { return }
   middle = low + (high - low) / 2

@@ -195,3 +195,20 @@ proof fn may_fold_in_whole(ids: [Size], start: Int, end: Int, repeat: Repeat, li
   require may_fold(ids[start..end], repeat.start, repeat.unit, repeat.count, limits)
   claim may_fold(ids, start + repeat.start, repeat.unit, repeat.count, limits)
 }
+
+spec fn is_tiled(entries: [Entry]) -> Bool {
+  entries.is_empty() or tiles(entries, start_of(entries[0]), end_of(entries[entries.size - 1]))
+}
+
+// A limit on how deep blocks can nest in some entries, as a body is at most half of its block.
+spec fn max_nesting(entries: [Entry]) -> Int {
+  if entries.is_empty() { return 0 }
+  max(end_of(entries[entries.size - 1]) - start_of(entries[0]), 0).bit_width()
+}
+
+proof fn body_nests_less(entries: [Entry], block: Block) {
+  require is_tiled(entries), any entry in entries { entry == :block(block) }
+  claim is_tiled(block.body) and max_nesting(block.body) < max_nesting(entries)
+
+  tiles_are_in_order(entries, start_of(entries[0]), end_of(entries[entries.size - 1]))
+}
