@@ -105,6 +105,21 @@ test "a key can leave out a timestamp" {
   expect fold(lines, line => line, 4).expand() == [0, 1, 2, 3, 4, 5]
 }
 
+data Call { name: Str, depth: Int }
+
+test "the outline is the same whatever type the keys have" (steps: Steps) {
+  word = grown_word(steps)
+  letters = List.filled_by(word.size, at => word[at..at + 1])
+  expected = fold(letters, letter => "{letter}", word.size)
+  expect fold(letters, letter => letter.bytes, word.size) == expected
+  expect fold(
+    letters,
+    letter => (letter == "a", letter.strip_prefix("b"), letter == "c"),
+    word.size,
+  ) == expected
+  expect fold(letters, letter => Call { name: letter, depth: 1 }, word.size) == expected
+}
+
 data NotANumber {}
 
 test "a key's failure reaches the caller" {
