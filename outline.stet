@@ -195,7 +195,6 @@ fn add_expansion(edit shown: List<Size>, entries: [Entry]) {
     match entry {
       :item(at) => shown.push(at)
       :block(block) => {
-        proof body_nests_less(entries, block)
         add_expansion(edit shown, block.body)
         repeat_last(edit shown, block.unit, block.end())
         prove every at in block.start..shown.size {
@@ -247,7 +246,6 @@ fn positions_in(entries: [Entry], position: Size) -> List<Size> {
   holder = entries.partition_point(entry => entry.end() <= position)
   proof line_stays_in_entry(entries, start, end, holder, position)
   :block(block) = entries[holder] else return [position]
-  proof body_nests_less(entries, block)
   in_first = positions_in(block.body, block.start + (position - block.start) % block.unit)
   prove every at in block.start..end_of(entries[holder]) {
     line_of(entries, at) == line_of(block.body, in_first_repetition(block, at))

@@ -90,6 +90,8 @@ fn Search.add_runs_across(edit self, low: Size, middle: Size, high: Size) {
       right_reach - unit,
       middle - start,
     )
+
+    // Together, the two matches say that the run repeats and can't be made longer.
     prove is_stretch(@ids, run, low, high)
 
     // No other run of this unit can cover the unit after the middle, so none is missed.

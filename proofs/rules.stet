@@ -14,8 +14,6 @@ proof fn splits_into_fewer(ids: [Size], start: Int, unit: Int, parts: Int, facto
   if splits_into(ids, start, unit, parts) {
     shorter = unit / parts
     periods = parts / factor
-    prove unit == factor * (shorter * periods)
-    prove unit % factor == 0 and unit / factor == shorter * periods
     prove every at in start + shorter * periods..start + unit {
       ids[at] == ids[at - shorter * periods]
     } by {
@@ -33,7 +31,6 @@ proof fn unsplit_is_shortest(ids: [Size], start: Int, unit: Int) {
   } by {
     if unit % shorter == 0 {
       parts = unit / shorter
-      prove 2 <= parts <= unit and unit % parts == 0 and unit / parts == shorter
       prove not splits_into(ids, start, unit, parts)
     }
   }
