@@ -1,21 +1,33 @@
 # Notes
 
 ## Open questions
-- **What is a line saved?** SPEC.md doesn't say what a fold costs. Here an item takes one line, and a block takes one for its count plus those of one repetition. So `a a` stays as it is, while `a a a` and `a b a b` fold.
-- **Do the folds inside a block count toward its rank?** Here they don't. A repeat is ranked by the lines that it saves by itself, and its inside is searched once it's chosen.
-- **Should a fold be passed over if it spoils better ones?** Here it isn't, since SPEC.md puts the one that saves most first. So `b b b a a b a a a a` becomes `b b 2(b a a) a a`, in 8 lines, where `3(b) a a b 4(a)` takes 7, and a larger `max_block` can give a longer outline. The alternative is to search for the shortest outline.
-- **Should `render` escape control characters?** Here it doesn't, so a label keeps its colors. But on a terminal, a carriage return or an escape sequence in a label can overwrite a margin or another line.
-- **May a block be a single item?** SPEC.md speaks of multi-item blocks, but also of the shortest unit, and that of `a a a a` is `a`. Here it may.
-- **Is the first repetition of a block "hidden in a fold"?** Here it is, although it's shown. An important item is never part of a block at all.
+- **May a loose block show more items than `max_block`, once its inner blocks are written out?** Here it may. The ticket measures a round when it's matched, and then writes out inner blocks whatever that adds. So with a `max_block` of 4, `c w w t r r r c w w t r c w w t r r` gives `3(c w w t 1-3(r))`, whose round matched at a length of 4 and shows 5 items. The alternative is to write out the outer block too.
 
 ## Rules that must always hold
-1. Expanding my outline gives back my keys exactly, in their order.
+1. Expanding my outline, exact or loose, gives back my keys exactly, in their order.
 2. I can reach every one of my items from the outline, and each belongs to just one line.
 3. An item that I marked important is never in a fold, and no item is rendered as part of a fold that it isn't in.
-4. Every fold saves at least one line, repeats at least as often as I asked, and is no longer than I allowed.
-5. A block is never itself a repetition of something shorter.
-6. The repeat that saves the most lines is folded first, and nothing that could be folded is left over, inside a block or outside.
+4. Every fold takes fewer lines than the items that it stands for, repeats at least as often as I asked, and is no longer than I allowed. A loose fold's rounds are added together, and their length is the one at which they matched.
+5. A block is never itself a repetition of something shorter. For a loose block, that means that its lines aren't a repetition of fewer lines with the same keys, counts and ranges.
+6. In exact folding, the repeat that saves the most lines is folded first, and nothing that could be folded is left over, inside a block or outside.
+7. Loose folding never gives more lines than exact folding, and every count or range that it shows is true.
 
 ## Other rules
+- An item takes one line, and a block takes one for its count plus those of one repetition. So `a a` stays as it is, while `a a a` and `a b a b` fold.
+- A block may be a single item.
+- A block's first repetition counts as hidden in the fold, although it's shown. So an important item is never part of a block at all.
+- `render` doesn't escape control characters, so a label keeps its colors.
+
+In exact folding:
+- A repeat is ranked by the lines that it saves by itself. The folds inside it don't count, and are searched for once it's chosen.
+- A fold isn't passed over because it spoils better ones. So `b b b a a b a a a a` becomes `b b 2(b a a) a a`, in 8 lines, where `3(b) a a b 4(a)` takes 7, and a larger `max_block` can give a longer outline.
 - Of two repeats that save as many lines, the one that starts first is folded first. So a repetition that's cut short comes after its block, and not before.
 - A repeat that loses some items to a better one competes again with what it has left.
+
+In loose folding:
+- A round's length is the number of items that it shows, counting each inner block's contents once. For each length from 1 up to `max_block`, from left to right, two or more rounds that match back to back become a block of as many as match. A round never cuts an earlier block.
+- Rounds match when they show the same keys in the same order. What's a block in one round and stands once in another is that block with a count of 1. A round doesn't join if one of its inner blocks overlaps one in the rounds already taken, with neither inside the other.
+- Then, from the outside in, a block whose count never varies is written out again if that count is below `min_count`, or if it's one item twice. Each copy's inner blocks are judged on their own.
+- Then, from the inside out, a block whose lines are a repetition of fewer lines becomes a block of those, with more rounds.
+- If that isn't shorter than the exact outline, the exact one's lines are returned.
+- A range is taken over every round that its line stands for. In a round that's been opened, it's taken over that round alone, and a loop that ran once there is still a block.
