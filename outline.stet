@@ -291,16 +291,21 @@ fn add_lines(edit text: Text, entries: [Entry], margin: Str, label: fn(Size) -> 
 
   for entry in entries {
     match entry {
-      :item(at) => for line in label(at).trim_suffix("\n").split('\n') {
-        escape = if needs_backslash(line) { "\\" } else { "" }
-        text.add("{margin}{escape}{line}\n")
-      }
+      :item(at) => add_label(edit text, label(at), margin)
       :block(block) => {
         text.add("{margin}{block.count} times:\n")
         proof body_nests_less(entries, block)
         add_lines(edit text, block.body, "{margin}| ", label)
       }
     }
+  }
+}
+
+// Adds an item's label, with the margin before each of its lines.
+pub fn add_label(edit text: Text, label: Str, margin: Str) {
+  for line in label.trim_suffix("\n").split('\n') {
+    escape = if needs_backslash(line) { "\\" } else { "" }
+    text.add("{margin}{escape}{line}\n")
   }
 }
 
