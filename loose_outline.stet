@@ -110,6 +110,75 @@ pub fn LooseEntry.end(self) -> Size {
   }
 }
 
+// The number of rounds in all of a block's runs together.
+pub fn LooseBlock.round_count(self) -> Size { @rounds.size }
+
+// Returns the outline of one round, counting from 0 through all of the block's runs. It's the body,
+// with that round's positions and counts, so each of its own blocks has a single run.
+pub fn LooseBlock.round(self, index: Size) -> List<LooseEntry> {
+  require index < @round_count()
+
+  narrowed(self, index, index + 1)
+}
+
+// Returns a block's body as it would be if the block had only the rounds `from..to`.
+fn narrowed(block: LooseBlock, from: Size, to: Size) -> List<LooseEntry> {
+  var entries = List<LooseEntry>()
+  for i, entry in block.body {
+    match entry {
+      :item(_) => entries.push(:item(block.rounds[from][i]))
+      :block(inner) => {
+        last = inner.runs[to - 1]
+        body = narrowed(inner, inner.runs[from].first_round, last.first_round + last.count)
+        entries.push(:block(block_from(inner.runs[from..to].map(plan_of), body)))
+      }
+    }
+  }
+
+  entries
+}
+
+fn plan_of(run: LoopRun) -> PlannedRun { PlannedRun { start: run.start, count: run.count } }
+
+// Writes every block out in full. For each original position, the result has the position of the
+// item that the outline shows in its place, which has the same key.
+pub fn LooseOutline.expand(self) -> List<Size> {
+  var shown = List<Size>()
+  add_expansion(edit shown, @entries, 0)
+  shown
+}
+
+fn add_expansion(edit shown: List<Size>, entries: [LooseEntry], round: Size) {
+  for entry in entries {
+    match entry {
+      :item(at) => shown.push(at)
+      :block(block) => {
+        run = block.runs[round]
+        for inner in run.first_round..run.first_round + run.count {
+          add_expansion(edit shown, block.body, inner)
+        }
+      }
+    }
+  }
+}
+
+// Returns, in order, every original position that's shown by the same line as `position`. For an
+// item in a block, that's one in each of the block's rounds.
+pub fn LooseOutline.positions_of(self, position: Size) -> List<Size> {
+  require position < @size
+
+  positions_in(@entries, @rounds, position)
+}
+
+fn positions_in(entries: [LooseEntry], rounds: [Cuts], position: Size) -> List<Size> {
+  round = rounds.partition_point(cuts => cuts[entries.size] <= position)
+  holder = rounds[round].partition_point(cut => cut <= position) - 1
+  match entries[holder] {
+    :item(_) => rounds.map(cuts => cuts[holder])
+    :block(block) => positions_in(block.body, block.rounds, position)
+  }
+}
+
 // Returns the outline as text, as `Outline.render` does. A count that varies is written as a range.
 pub fn LooseOutline.render(self, label: fn(Size) -> Text) -> Text {
   var text = ""

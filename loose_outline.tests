@@ -50,3 +50,37 @@ test "runs that don't fit their rounds are refused" {
     () => loop_of([(0, 2)], [:item(0), loop_of(runs, [:item(1)])]).end()
   ) fails tasks.StopReport { reason: :panic, .. }
 }
+
+test "an outline expands to the first item of each line" {
+  expect sample().expand() == [0, 1, 2, 2, 2, 5, 1, 2, 5, 1, 2, 2, 5, 13]
+  expect outline_from([], 0).expand() == []
+}
+
+test "a line leads to each item that it stands for" {
+  expect sample().positions_of(0) == [0]
+  expect sample().positions_of(each(1, 6, 9)) == [1, 6, 9]
+  expect sample().positions_of(each(2, 4, 7, 11)) == [2, 3, 4, 7, 10, 11]
+  expect sample().positions_of(13) == [13]
+}
+
+test "a round opens with its own positions and counts" {
+  [_, :block(outer), _] = sample().entries else panic("no block")
+  expect outer.round(0) == [:item(1), loop_of([(2, 3)], [:item(2)]), :item(5)]
+  expect outer.round(1) == [:item(6), loop_of([(7, 1)], [:item(7)]), :item(8)]
+  expect outer.round(2) == [:item(9), loop_of([(10, 2)], [:item(10)]), :item(12)]
+}
+
+test "an inner block's rounds are numbered through all of its runs" {
+  [_, :block(outer), _] = sample().entries else panic("no block")
+  [_, :block(inner), _] = outer.body else panic("no inner block")
+  opened = List.filled_by(inner.round_count(), index => inner.round(index)[0].start())
+  expect opened == [2, 3, 4, 7, 10, 11]
+}
+
+test "a position or a round that isn't there panics" {
+  sim.allow_panics(2)
+  result = sample()
+  [_, :block(outer), _] = result.entries else panic("no block")
+  expect tasks.isolated(() => result.positions_of(14)) fails tasks.StopReport { reason: :panic, .. }
+  expect tasks.isolated(() => outer.round(3).size) fails tasks.StopReport { reason: :panic, .. }
+}
