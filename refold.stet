@@ -3,12 +3,19 @@
 
 pub module
 
+import ./loose
+import ./loose_outline
 import ./outline
 import ./rules { Limits }
 
 pub type Outline = outline.Outline
 pub type Entry = outline.Entry
 pub type Block = outline.Block
+
+pub type LooseOutline = loose_outline.LooseOutline
+pub type LooseEntry = loose_outline.LooseEntry
+pub type LooseBlock = loose_outline.LooseBlock
+pub type LoopRun = loose_outline.LoopRun
 
 // Any Int from 0 up.
 pub type Limit = rules.Limit
@@ -29,6 +36,19 @@ pub fn fold<T, K: Key + Copy, E>(
   is_important: fn(T) -> Bool = is_never_important,
 ) -> Outline fails E {
   outline.outline_of(ids_of(items, key, is_important), Limits { max_block, min_count })
+}
+
+// Like `fold`, but a loop's rounds match even if the loops inside them ran different numbers of
+// times. The shortest rounds are folded first, and `max_block` limits the items that a round shows,
+// counting each inner block's contents once. The outline never has more lines than `fold`'s.
+pub fn fold_loosely<T, K: Key + Copy, E>(
+  items: [T],
+  key: fn(T) -> K fails E,
+  max_block: Limit,
+  min_count: Limit = 2,
+  is_important: fn(T) -> Bool = is_never_important,
+) -> LooseOutline fails E {
+  loose.loose_outline_of(ids_of(items, key, is_important), Limits { max_block, min_count })
 }
 
 // The default for `is_important`.

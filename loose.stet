@@ -1,0 +1,122 @@
+// Loose folding: turns the loops that rounds.stet finds into an outline.
+
+import ./loose_outline { LooseEntry, LooseOutline, PlannedRun, block_from, outline_from }
+import ./outline { Entry, outline_of }
+import ./rounds { match_rounds }
+import ./rules { Limit, Limits }
+
+// Returns the loose outline of some ids, or the exact one's lines if it's no shorter than those.
+pub fn loose_outline_of(ids: [Size], limits: Limits) -> LooseOutline {
+  var entries = List<LooseEntry>()
+  if not ids.is_empty() {
+    loops = Loops { places: match_rounds(ids, limits.max_block), min_count: limits.min_count }
+    loops.add_entries(edit entries, [Span { start: 0, end: ids.size }])
+  }
+
+  exact = outline_of(ids, limits).entries
+  if count_lines(entries) >= count_exact_lines(exact) { entries = loosened(exact, [0]) }
+  outline_from(entries, ids.size)
+}
+
+data Span { start: Size, end: Size }
+
+// `places` is what `match_rounds` returns.
+type Loops { places: List<Size>, min_count: Limit }
+
+// The length of the loop that goes round again at a position, or 0 if none does.
+fn Loops.rewind_at(self, at: Size) -> Size { @places[at - 1] + 1 - @places[at] }
+
+// Adds the entries that stand for all of some rounds, which show the same items. A loop that never
+// goes round again in these rounds leaves no trace in them, so it's written out.
+fn Loops.add_entries(self, edit entries: List<LooseEntry>, rounds: [Span]) {
+  lengths = @outermost_lengths(rounds)
+  var unread = copy rounds, place = 0
+  while place < lengths.size {
+    length = lengths[place]
+    if length == 0 {
+      entries.push(:item(unread[0].start))
+      for edit span in unread { span.start += 1 }
+      place += 1
+    } else {
+      var runs = List<List<Span>>()
+      for edit span in unread { runs.push(@read_run(edit span, length)) }
+      @add_loop(edit entries, runs, length)
+      place += length
+    }
+  }
+}
+
+// Returns, for each item that some rounds show, the length of the longest loop that goes back to it
+// within one of them, or 0.
+fn Loops.outermost_lengths(self, rounds: [Span]) -> List<Size> {
+  first = @places[rounds[0].start]
+  var lengths = List.filled(@places[rounds[0].end - 1] + 1 - first, Size(0))
+  for round in rounds {
+    for at in round.start + 1..round.end {
+      edit length = lengths[@places[at] - first]
+      length = max(length, @rewind_at(at))
+    }
+  }
+
+  lengths
+}
+
+// Removes a run of a loop from the start of a span, and returns its rounds.
+fn Loops.read_run(self, edit span: Span, length: Size) -> List<Span> {
+  beyond = @places[span.start] + length
+  var rounds = List<Span>(), start = span.start, at = span.start + 1
+  while at < span.end and @places[at] < beyond {
+    if @rewind_at(at) == length {
+      rounds.push(Span { start, end: at })
+      start = at
+    }
+
+    at += 1
+  }
+
+  rounds.push(Span { start, end: at })
+  span.start = at
+  rounds
+}
+
+// Adds a loop as a block, or writes it out again if that isn't worth having. Each run is given as
+// its rounds.
+fn Loops.add_loop(self, edit entries: List<LooseEntry>, runs: [List<Span>], length: Size) {
+  count = runs[0].size
+  is_too_few = count < @min_count or (length == 1 and count == 2)
+  if is_too_few and runs.all(run => run.size == count) {
+    for index in 0..count { @add_entries(edit entries, runs.map(run => run[index])) }
+    return
+  }
+
+  var body = List<LooseEntry>()
+  @add_entries(edit body, runs.flatten())
+  planned = runs.map(run => PlannedRun { start: run[0].start, count: run.size })
+  entries.push(:block(block_from(planned, body)))
+}
+
+// Returns exact entries as loose ones. They're repeated at each of these distances, from 0 up.
+fn loosened(exact: [Entry], distances: [Size]) -> List<LooseEntry> {
+  var entries = List<LooseEntry>()
+  for entry in exact {
+    match entry {
+      :item(at) => entries.push(:item(at))
+      :block(block) => {
+        planned = distances.map(far => PlannedRun { start: block.start + far, count: block.count })
+        inner =
+          distances.flat_map(far => List.filled_by(block.count, i => Size(far + i * block.unit)))
+        entries.push(:block(block_from(planned, loosened(block.body, inner))))
+      }
+    }
+  }
+
+  entries
+}
+
+fn count_lines(entries: [LooseEntry]) -> Int {
+  entries.sum(entry => if entry is :block(block) { 1 + count_lines(block.body) } else { 1 })
+}
+
+fn count_exact_lines(entries: [Entry]) -> Int {
+  entries.sum(entry => if entry is :block(block) { 1 + count_exact_lines(block.body) } else { 1 })
+}
