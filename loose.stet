@@ -1,6 +1,6 @@
 // Loose folding: turns the loops that rounds.stet finds into an outline.
 
-import ./loose_outline { LooseEntry, LooseOutline, PlannedRun, block_from, outline_from }
+import ./loose_outline { LooseEntry, LooseOutline, PlannedRun, block_from, outline_from, plan_of }
 import ./outline { Entry, outline_of }
 import ./rounds { match_rounds }
 import ./rules { Limit, Limits }
@@ -9,7 +9,8 @@ import ./rules { Limit, Limits }
 pub fn loose_outline_of(ids: [Size], limits: Limits) -> LooseOutline {
   var entries = List<LooseEntry>()
   if not ids.is_empty() {
-    loops = Loops { places: match_rounds(ids, limits.max_block), min_count: limits.min_count }
+    places = match_rounds(ids, limits.max_block)
+    loops = Loops { ids, places, min_count: limits.min_count }
     loops.add_entries(edit entries, [Span { start: 0, end: ids.size }])
   }
 
@@ -21,7 +22,7 @@ pub fn loose_outline_of(ids: [Size], limits: Limits) -> LooseOutline {
 data Span { start: Size, end: Size }
 
 // `places` is what `match_rounds` returns.
-type Loops { places: List<Size>, min_count: Limit }
+type Loops { ids: [Size], places: List<Size>, min_count: Limit }
 
 // The length of the loop that goes round again at a position, or 0 if none does.
 fn Loops.rewind_at(self, at: Size) -> Size { @places[at - 1] + 1 - @places[at] }
@@ -91,8 +92,64 @@ fn Loops.add_loop(self, edit entries: List<LooseEntry>, runs: [List<Span>], leng
 
   var body = List<LooseEntry>()
   @add_entries(edit body, runs.flatten())
-  planned = runs.map(run => PlannedRun { start: run[0].start, count: run.size })
+
+  // Writing out its inner blocks can leave a body that repeats.
+  copies = copies_in(body, @ids)
+  if copies > 1 { body = merged(body.chunks(body.size / copies).list()) }
+  planned = runs.map(run => PlannedRun { start: run[0].start, count: run.size * copies })
   entries.push(:block(block_from(planned, body)))
+}
+
+// Returns the most copies of the same lines that a body can be split into.
+fn copies_in(body: [LooseEntry], ids: [Size]) -> Size {
+  for unit in 1..body.size {
+    if body.size % unit == 0 and same_lines(body[..body.size - unit], body[unit..], ids) {
+      return body.size / unit
+    }
+  }
+
+  1
+}
+
+// Whether two lists of entries have the same keys, counts and ranges.
+fn same_lines(these: [LooseEntry], those: [LooseEntry], ids: [Size]) -> Bool {
+  if these.size != those.size { return false }
+  for i, entry in these {
+    is_same = match entry {
+      :item(at) => those[i] is :item(other) and ids[at] == ids[other]
+      :block(block) => those[i] is :block(other)
+        and block.low == other.low
+        and block.high == other.high
+        and same_lines(block.body, other.body, ids)
+    }
+
+    if not is_same { return false }
+  }
+
+  true
+}
+
+// Returns entries that stand for all that some copies of the same lines do.
+fn merged(copies: [[LooseEntry]]) -> List<LooseEntry> {
+  var entries = List<LooseEntry>()
+  for i, entry in copies[0] {
+    match entry {
+      :item(at) => entries.push(:item(at))
+      :block(_) => {
+        var planned = List<PlannedRun>(), bodies = List<[LooseEntry]>()
+        for lines in copies {
+          :block(block) = lines[i] else panic("the copies differ")
+          planned.append(block.runs.map(plan_of))
+          bodies.push(block.body)
+        }
+
+        planned.sort_by_int(run => run.start)
+        entries.push(:block(block_from(planned, merged(bodies))))
+      }
+    }
+  }
+
+  entries
 }
 
 // Returns exact entries as loose ones. They're repeated at each of these distances, from 0 up.

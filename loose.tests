@@ -102,6 +102,26 @@ test "each copy of a block that's written out has its inner blocks judged on the
   expect folded("xawbawwwbxawbawwwwbxawbawb", 20, 3) == "3(xawba1-4(w)b)"
 }
 
+test "a block whose lines repeat becomes a block of fewer lines" {
+  word = "bcacababc".repeat(6) + "bExwwwtxwtxwwt"
+  expect folded(word, 20, 3) == "6(bcacababc)bE3(x1-3(w)t)"
+  expect fold_word(word, 20, 3).positions_of(0) == [0, 9, 18, 27, 36, 45]
+}
+
+// Six copies of `b c a c a b a b c` match two at a time. This has the first `a` of each repeated.
+fn stuttering(counts: [Size]) -> Text {
+  counts.map(count => "bc{"a".repeat(count)}cababc").join("") + "b"
+}
+
+test "the copies in such a block have their inner blocks merged, if their ranges are the same" {
+  word = stuttering([1, 3, 2, 1, 3, 3])
+  expect folded(word, 20, 3) == "6(bc1-3(a)cababc)b"
+  expect starts_and_counts(block_in(block_in(fold_word(word, 20, 3).entries, 0).body, 2))
+    == [(2, 1), (11, 3), (22, 2), (32, 1), (41, 3), (52, 3)]
+  expect folded(stuttering([1, 3, 2, 2, 3, 3]), 20, 3) == "3(bc1-3(a)cababcbc2-3(a)cababc)b"
+  expect folded(stuttering([1, 2, 2, 1, 3, 2]), 20, 3) == "3(bc1-3(a)cababcbc1-2(a)cababc)b"
+}
+
 test "the limits may be as large as an Int" {
   expect folded("cwwwtcwt", Int.max_value()) == "2(c1-3(w)t)"
   expect folded("cwwwtcwt", Int.max_value(), Int.max_value()) == "cwwwtcwt"

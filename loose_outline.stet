@@ -36,6 +36,8 @@ LooseOutline is Equal
 // A run of a loop whose body isn't known yet.
 pub data PlannedRun { start: Size, count: Size }
 
+pub fn plan_of(run: LoopRun) -> PlannedRun { PlannedRun { start: run.start, count: run.count } }
+
 // Panics unless the entries cover `0..size` in order.
 pub fn outline_from(take entries: List<LooseEntry>, size: Size) -> LooseOutline {
   cuts = cuts_of(entries, 0, 0)
@@ -137,8 +139,6 @@ fn narrowed(block: LooseBlock, from: Size, to: Size) -> List<LooseEntry> {
 
   entries
 }
-
-fn plan_of(run: LoopRun) -> PlannedRun { PlannedRun { start: run.start, count: run.count } }
 
 // Writes every block out in full. For each original position, the result has the position of the
 // item that the outline shows in its place, which has the same key.
