@@ -1,7 +1,10 @@
+import random
 import sim
 import tasks
+import ./loose_model { Line, plain_loose_outline }
+import ./model { is_repetition, plain_outline }
 import ./refold { LooseBlock, fold, fold_loosely }
-import ./samples { all_words }
+import ./samples { Steps, all_words, grown_word, looping_word }
 
 // Each letter is an item. A capital is important, and has the same key as its small letter.
 fn fold_word(word: Str, max_block: Limit = 20, min_count: Limit = 2) -> LooseOutline {
@@ -155,4 +158,144 @@ test "the key is asked for once for each ordinary item, and never for an importa
 
     expect asked == word.bytes.filter(letter => letter != 'A')
   }
+}
+
+// The entries with all that each stands for, as the model has them.
+fn as_lines(result: LooseOutline, entries: [LooseEntry]) -> List<Line> {
+  entries.map(entry => match entry {
+    :item(at) => Line.item(result.positions_of(at))
+    :block(block) => Line.block(starts_and_counts(block), as_lines(result, block.body))
+  })
+}
+
+// A written outline has a letter for each item's line, and a bracket for each block's.
+fn lines_in(text: Str) -> Int { text.bytes.count(byte => byte.is_letter() or byte == '(') }
+
+fn expect_like_model(word: Str, max_block: Limit, min_count: Limit) {
+  result = fold_word(word, max_block, min_count)
+  lines = plain_loose_outline(word, max_block, min_count)
+  loose = loose_model.written(word, lines)
+  exact = plain_outline(word, max_block, min_count)
+  is_shorter = lines_in(loose) < lines_in(exact)
+  expect (word, written(word, result.entries)) == (word, if is_shorter { loose } else { exact })
+  if is_shorter {
+    expect as_lines(result, result.entries) == lines
+  } else {
+    expect result.expand()
+      == fold(word.bytes, letter => letter, max_block, min_count, is_capital).expand()
+  }
+
+  expect_rules(word, result, min_count)
+}
+
+// Checks the rules one by one, with no help from the model's search.
+fn expect_rules(word: Str, result: LooseOutline, min_count: Limit) {
+  shown = result.expand()
+  everything = List.filled_by(word.size, at => Size(at))
+  expect result.size == word.size
+  expect shown.map(at => word[at]) == word.bytes
+  expect opened(result.entries) == everything
+  for at in everything {
+    expect result.positions_of(at) == everything.filter(other => shown[other] == shown[at])
+  }
+
+  expect read_back(result.render(at => word[at..at + 1]).lines()) == written(word, result.entries)
+  for block in blocks_in(result.entries) {
+    items = block.runs.flat_map(run => copy word.bytes[run.start..run.end])
+    body = written(word, block.body)
+    expect not items.any(is_capital)
+    expect 1 + lines_in(body) < items.size
+    expect block.runs.sum(run => run.count) == block.round_count() >= max(min_count, 2)
+    expect not is_repetition(body)
+  }
+}
+
+// The positions that a user gets to by opening every round. On the way, this checks that each inner
+// block's runs and range are those that its rounds show when they're opened.
+fn opened(entries: [LooseEntry]) -> List<Size> {
+  var positions = List<Size>()
+  for entry in entries {
+    :block(block) = entry else {
+      positions.push(entry.start())
+      continue
+    }
+
+    rounds = List.filled_by(block.round_count(), index => block.round(index))
+    for i, line in block.body {
+      :block(inner) = line else continue
+      runs = rounds.flat_map(round => starts_and_counts(block_in(round, i)))
+      expect starts_and_counts(inner) == runs and runs.size == rounds.size
+      expect inner.low == runs.map(run => run.1).min()
+        and inner.high == runs.map(run => run.1).max()
+    }
+
+    inside = rounds.flat_map(round => opened(round))
+    expect (entry.start(), entry.end()) == (inside[0], inside[inside.size - 1] + 1)
+    expect block.low == rounds.size == block.high
+    positions.append(inside)
+  }
+
+  positions
+}
+
+fn blocks_in(entries: [LooseEntry]) -> List<LooseBlock> {
+  entries.flat_map(entry => if entry is :block(block) {
+    [block] + blocks_in(block.body)
+  } else {
+    []
+  })
+}
+
+// Reads a rendered outline, and writes it as `written` does.
+fn read_back(lines: [Str]) -> Text {
+  var text = "", at = 0
+  while at < lines.size {
+    line = lines[at]
+    at += 1
+    var body = List<Str>()
+    while lines.get(at)?.strip_prefix("| ") is some(inner) {
+      body.push(inner)
+      at += 1
+    }
+
+    if line.strip_suffix(" times:") is some(count) {
+      text.add("{count.replace(" to ", "-")}({read_back(body)})")
+    } else {
+      expect body.is_empty()
+      text.add(line)
+    }
+  }
+
+  text
+}
+
+test "every short word folds as the model says" {
+  (letters, size) = each(("ab", 11), ("abc", 7), ("abA", 7))
+  (max_block, min_count) = each((99, 2), (99, 3), (2, 0))
+  for word in all_words(letters, size) { expect_like_model(word, max_block, min_count) }
+}
+
+type SmallLimit = Int where 0 <= it <= 5
+
+test "a long word folds as the model says" (steps: Steps, max_block: u8, min_count: SmallLimit) {
+  expect_like_model(grown_word(steps), max_block, min_count)
+}
+
+test "loops whose counts vary fold as the model says" (seed: u32) {
+  var rng = random.new(seed)
+  for min_count in 2..=4 {
+    expect_like_model(looping_word(edit rng), 99, min_count)
+    expect_like_model(looping_word(edit rng), rng.below(8), min_count)
+  }
+}
+
+test "blocks whose lines may repeat fold as the model says" (counts: [SmallLimit; 6]) {
+  word = stuttering(counts.map(count => Size(1 + count % 3))) + "Exwwwtxwtxwwt"
+  expect_like_model(word, 20, each(3, 4))
+}
+
+test "a Fibonacci word, whose repeats overlap at every scale, folds as the model says" {
+  var shorter = "a", word = "ab"
+  while word.size < 200 { word = word + replace(edit shorter, word) }
+  expect_like_model(word, each(3, 20, 999), each(2, 3))
 }

@@ -1,5 +1,7 @@
 // Inputs that the tests share.
 
+import random { Rng }
+
 // One id for each letter.
 pub fn ids_of(letters: Str) -> List<Size> { letters.bytes.map(letter => Size(letter)) }
 
@@ -35,4 +37,32 @@ pub fn grown_word(steps: Steps) -> Text {
   }
 
   word
+}
+
+// Runs some nested loops, whose counts vary. A loop's body is chosen by a seed, so that it's the
+// same in each round. Now and then a round repeats a part of itself, which inner blocks may
+// overlap.
+pub fn looping_word(edit rng: Rng) -> Text {
+  var word = ""
+  for _ in 0..=rng.below(3) {
+    add_loop(edit word, edit rng, rng.below(1_000_000), 2)
+    if rng.below(4) == 0 { word.add("A") }
+  }
+
+  word.first_bytes(150)
+}
+
+fn add_loop(edit word: Text, edit rng: Rng, seed: Int, depth: Int) {
+  for _ in 0..=rng.below(2 + depth) {
+    var body = random.new(seed)
+    for _ in 0..=body.below(4) {
+      if depth > 0 and body.below(3) == 0 {
+        add_loop(edit word, edit rng, body.below(1_000_000), depth - 1)
+      } else {
+        word.push("abcd"[body.below(4)])
+      }
+
+      if rng.below(12) == 0 { word += copy word.last_bytes(2 + rng.below(2)) }
+    }
+  }
 }
