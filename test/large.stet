@@ -15,7 +15,7 @@ pub type Shape =
   | nested
   | late_difference
 
-fn items_of(shape: Shape, size: Size) -> List<Int> {
+pub fn items_of(shape: Shape, size: Size) -> List<Int> {
   var items = List<Int>(), rng = random.new(1)
   match shape {
     :constant => items = List.filled(size, 0)
