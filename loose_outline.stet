@@ -1,6 +1,8 @@
 // The outline that loose folding gives. A block's rounds can differ in size, so it keeps the
 // positions of each one, where an exact block works them out.
 
+part proofs/loose_outline
+
 import ./outline { add_label }
 
 // A single item, by the first position that its line stands for, or a counted block.
@@ -19,6 +21,10 @@ pub type LooseBlock {
   pub readonly body: List<LooseEntry>,
   rounds: List<Cuts>,
 }
+  claim not @body.is_empty() and lays_out(@body, @rounds)
+  claim groups(@runs, @rounds, @body.size) and @runs.size >= 1
+  claim every run in @runs { @low <= run.count <= @high }
+  claim (any run in @runs { run.count == @low }) and any run in @runs { run.count == @high }
 
 // The loose outline of a list that has `size` items. It's laid out like a single round.
 pub type LooseOutline {
@@ -26,6 +32,8 @@ pub type LooseOutline {
   pub readonly entries: List<LooseEntry>,
   rounds: List<Cuts>,
 }
+  claim lays_out(@entries, @rounds) and @rounds.size == 1
+  claim @rounds[0][0] == 0 and @rounds[0][@entries.size] == @size
 
 // Where each entry starts in one round, and then where the last one ends.
 type Cuts = List<Size>
@@ -40,6 +48,8 @@ pub fn plan_of(run: LoopRun) -> PlannedRun { PlannedRun { start: run.start, coun
 
 // Panics unless the entries cover `0..size` in order.
 pub fn outline_from(take entries: List<LooseEntry>, size: Size) -> LooseOutline {
+  claim result.entries == old entries and result.size == size
+
   cuts = cuts_of(entries, 0, 0)
   if cuts[entries.size] != size or not has_runs(entries, 1) { panic("the entries don't fit") }
   LooseOutline { size, entries, rounds: [cuts] }
@@ -47,25 +57,64 @@ pub fn outline_from(take entries: List<LooseEntry>, size: Size) -> LooseOutline 
 
 // Panics unless the runs are in order, and each inner block has a run in its place in each round.
 pub fn block_from(planned: [PlannedRun], take body: List<LooseEntry>) -> LooseBlock {
+  claim result.body == old body
+
+  if body.is_empty() or planned.is_empty() { panic("a block is empty") }
   var runs = List<LoopRun>(), rounds = List<Cuts>(), end: Size = 0
-  for run in planned {
+  for done, run in planned {
+    invariant runs.size == done and fills_each(body, rounds) and groups(runs, rounds, body.size)
+    invariant if not rounds.is_empty() { end == rounds[rounds.size - 1][body.size] }
+
     if run.start < end or run.count == 0 { panic("a run is empty or out of order") }
     first_round = rounds.size
     end = add_rounds(edit rounds, body, run)
     runs.push(LoopRun { start: run.start, end, count: run.count, first_round })
   }
 
-  if body.is_empty() or not has_runs(body, rounds.size) { panic("the body doesn't fit") }
-  counts = runs.map(run => run.count)
-  low = counts.min() else panic("a block has no runs")
-  high = counts.max() else panic("a block has no runs")
+  if not has_runs(body, rounds.size) { panic("the body doesn't fit") }
+  with_range(runs, body, rounds)
+}
+
+fn with_range(
+  take runs: List<LoopRun>,
+  take body: List<LooseEntry>,
+  take rounds: List<Cuts>,
+) -> LooseBlock {
+  proved require not body.is_empty() and lays_out(body, rounds)
+  proved require groups(runs, rounds, body.size) and runs.size >= 1
+  claim result.runs == old runs and result.body == old body and result.rounds == old rounds
+
+  var low = runs[0].count, high = low
+  for done, run in runs {
+    invariant every i in 0..done { low <= runs[i].count <= high }
+    invariant (any other in runs { other.count == low })
+      and any other in runs { other.count == high }
+
+    low = min(low, run.count)
+    high = max(high, run.count)
+  }
+
   LooseBlock { runs, low, high, body, rounds }
 }
 
 // Adds a run's rounds, back to back, and returns where they end.
 fn add_rounds(edit rounds: List<Cuts>, body: [LooseEntry], run: PlannedRun) -> Size {
+  proved require not body.is_empty() and run.count >= 1 and fills_each(body, rounds)
+  proved require if not rounds.is_empty() { rounds[rounds.size - 1][body.size] <= run.start }
+  claim fills_each(body, rounds) and (old rounds).is_prefix_of(rounds)
+  claim rounds.size == old rounds.size + run.count
+  claim are_back_to_back(rounds, body.size, old rounds.size, run.count, run.start, result)
+
   var end = run.start
-  for _ in 0..run.count {
+  for done in 0..run.count {
+    invariant fills_each(body, rounds) and (old rounds).is_prefix_of(rounds)
+    invariant rounds.size == old rounds.size + done
+    invariant if done == 0 {
+      end == run.start
+    } else {
+      are_back_to_back(rounds, body.size, old rounds.size, done, run.start, end)
+    }
+
     cuts = cuts_of(body, rounds.size, end)
     end = cuts[body.size]
     rounds.push(cuts)
@@ -75,8 +124,14 @@ fn add_rounds(edit rounds: List<Cuts>, body: [LooseEntry], run: PlannedRun) -> S
 }
 
 fn cuts_of(entries: [LooseEntry], round: Size, start: Size) -> Cuts {
+  claim fills(entries, result, round) and result[0] == start
+  claim entries.is_empty() or start < result[entries.size]
+
   var cuts = List.filled(entries.size + 1, start)
   for i, entry in entries {
+    invariant cuts.size == entries.size + 1 and cuts[0] == start and cuts[i] >= start + i
+    invariant every j in 0..i { covers(entries[j], round, cuts[j], cuts[j + 1]) }
+
     match entry {
       :item(at) => {
         if round == 0 and at != cuts[i] { panic("an item is out of place") }
@@ -93,11 +148,17 @@ fn cuts_of(entries: [LooseEntry], round: Size, start: Size) -> Cuts {
 }
 
 fn has_runs(entries: [LooseEntry], count: Size) -> Bool {
+  claim result == every entry in entries {
+    if entry is :block(block) { block.runs.size == count }
+  }
+
   entries.all(entry => if entry is :block(block) { block.runs.size == count } else { true })
 }
 
 // The position of an entry's first item.
 pub fn LooseEntry.start(self) -> Size {
+  claim result == start_of(self)
+
   match self {
     :item(at) => at
     :block(block) => block.runs[0].start
@@ -106,6 +167,8 @@ pub fn LooseEntry.start(self) -> Size {
 
 // The position after an entry's last item. Inside a block, that's in the first round.
 pub fn LooseEntry.end(self) -> Size {
+  claim result == end_of(self)
+
   match self {
     :item(at) => at + 1
     :block(block) => block.runs[0].end
@@ -119,46 +182,91 @@ pub fn LooseBlock.round_count(self) -> Size { @rounds.size }
 // with that round's positions and counts, so each of its own blocks has a single run.
 pub fn LooseBlock.round(self, index: Size) -> List<LooseEntry> {
   require index < @round_count()
+  claim is_narrowed(result, self, index, index + 1)
+  claim tiles(result, @round_start(index), @round_end(index))
 
   narrowed(self, index, index + 1)
 }
 
 // Returns a block's body as it would be if the block had only the rounds `from..to`.
 fn narrowed(block: LooseBlock, from: Size, to: Size) -> List<LooseEntry> {
+  proved require from < to <= block.rounds.size
+  claim is_narrowed(result, block, from, to) and lays_out(result, block.rounds[from..to])
+
   var entries = List<LooseEntry>()
   for i, entry in block.body {
+    invariant entries.size == i
+    invariant every j in 0..i { is_narrowed_entry(entries[j], block, j, from, to) }
+
     match entry {
       :item(_) => entries.push(:item(block.rounds[from][i]))
       :block(inner) => {
-        last = inner.runs[to - 1]
-        body = narrowed(inner, inner.runs[from].first_round, last.first_round + last.count)
-        entries.push(:block(block_from(inner.runs[from..to].map(plan_of), body)))
+        first = inner.runs[from].first_round
+        beyond = inner.runs[to - 1].first_round + inner.runs[to - 1].count
+        proof runs_are_in_order(inner)
+        runs = renumbered(inner.runs[from..to], first)
+        proof some_runs_group(inner, runs, from, to)
+        body = narrowed(inner, first, beyond)
+        entries.push(:block(with_range(runs, body, copy inner.rounds[first..beyond])))
       }
     }
   }
 
+  proof narrowed_is_laid_out(entries, block, from, to)
   entries
+}
+
+fn renumbered(runs: [LoopRun], first: Size) -> List<LoopRun> {
+  proved require every run in runs { run.first_round >= first }
+  claim is_renumbered(result, runs, first)
+
+  runs.map(run => LoopRun { ..run, first_round: run.first_round - first })
 }
 
 // Writes every block out in full. For each original position, the result has the position of the
 // item that the outline shows in its place, which has the same key.
 pub fn LooseOutline.expand(self) -> List<Size> {
+  claim result.size == @size and every at, line in result { @shows(line, at) }
+
   var shown = List<Size>()
-  add_expansion(edit shown, @entries, 0)
+  add_expansion(edit shown, @entries, @rounds, 0)
   shown
 }
 
-fn add_expansion(edit shown: List<Size>, entries: [LooseEntry], round: Size) {
-  for entry in entries {
+fn add_expansion(edit shown: List<Size>, entries: [LooseEntry], rounds: [Cuts], round: Size) {
+  proved require lays_out(entries, rounds) and round < rounds.size
+  proved require shown.size == rounds[round][0]
+  claim shown.size == rounds[round][entries.size] and (old shown).is_prefix_of(shown)
+  claim every at in old shown.size..shown.size { shows(entries, rounds, shown[at], at) }
+
+  for i, entry in entries {
+    invariant shown.size == rounds[round][i] and (old shown).is_prefix_of(shown)
+    invariant every at in old shown.size..shown.size { shows(entries, rounds, shown[at], at) }
+
+    spec before = shown
     match entry {
       :item(at) => shown.push(at)
       :block(block) => {
         run = block.runs[round]
         for inner in run.first_round..run.first_round + run.count {
-          add_expansion(edit shown, block.body, inner)
+          invariant before.is_prefix_of(shown)
+          invariant shown.size
+            == if inner == run.first_round {
+              run.start
+            } else {
+              block.rounds[inner - 1][block.body.size]
+            }
+
+          invariant every at in before.size..shown.size {
+            shows(block.body, block.rounds, shown[at], at)
+          }
+
+          add_expansion(edit shown, block.body, block.rounds, inner)
         }
       }
     }
+
+    prove every at in before.size..shown.size { entry_shows(entries, rounds, i, shown[at], at) }
   }
 }
 
@@ -166,17 +274,41 @@ fn add_expansion(edit shown: List<Size>, entries: [LooseEntry], round: Size) {
 // item in a block, that's one in each of the block's rounds.
 pub fn LooseOutline.positions_of(self, position: Size) -> List<Size> {
   require position < @size
+  claim every i in 1..result.size { result[i - 1] < result[i] }
+  claim not result.is_empty() and @shows(result[0], position)
+  claim every at: Size { result.has(at) == @shows(result[0], at) }
 
   positions_in(@entries, @rounds, position)
 }
 
 fn positions_in(entries: [LooseEntry], rounds: [Cuts], position: Size) -> List<Size> {
+  proved require lays_out(entries, rounds) and is_in_rounds(rounds, entries.size, position)
+  claim every i in 1..result.size { result[i - 1] < result[i] }
+  claim result.size >= rounds.size and shows(entries, rounds, result[0], position)
+  claim every at: Size { result.has(at) == shows(entries, rounds, result[0], at) }
+
+  proof cuts_are_in_order(entries, rounds)
   round = rounds.partition_point(cuts => cuts[entries.size] <= position)
+  prove round < rounds.size and rounds[round][0] <= position < rounds[round][entries.size]
   holder = rounds[round].partition_point(cut => cut <= position) - 1
-  match entries[holder] {
+  prove 0 <= holder < entries.size and rounds[round][holder] <= position < rounds[round][holder + 1]
+  positions = match entries[holder] {
     :item(_) => rounds.map(cuts => cuts[holder])
-    :block(block) => positions_in(block.body, block.rounds, position)
+    :block(block) => {
+      proof run_holds(block, round, position)
+      proof runs_are_in_order(block)
+      positions_in(block.body, block.rounds, position)
+    }
   }
+
+  prove positions.size >= rounds.size
+    and entry_shows(entries, rounds, holder, positions[0], position)
+  prove every at: Size {
+    positions.has(at) == entry_shows(entries, rounds, holder, positions[0], at)
+  }
+
+  proof line_is_in_one_entry(entries, rounds, holder, positions[0], position)
+  positions
 }
 
 // Returns the outline as text, as `Outline.render` does. A count that varies is written as a range.
@@ -197,4 +329,150 @@ fn add_lines(edit text: Text, entries: [LooseEntry], margin: Str, label: fn(Size
       }
     }
   }
+}
+
+// The claims above are written in terms of these definitions.
+
+// Whether an entry covers `start..end` in a round. An item's own position is in the first.
+spec fn covers(entry: LooseEntry, round: Int, start: Int, end: Int) -> Bool {
+  match entry {
+    :item(at) => end == start + 1 and (round != 0 or at == start)
+    :block(block) => 0 <= round < block.runs.size
+      and block.runs[round].start == start
+      and block.runs[round].end == end
+  }
+}
+
+// Whether the entries cover a round in order, with no gap and no overlap.
+spec fn fills(entries: [LooseEntry], cuts: [Size], round: Int) -> Bool {
+  cuts.size == entries.size + 1
+    and every i in 0..entries.size { covers(entries[i], round, cuts[i], cuts[i + 1]) }
+}
+
+// Whether they do so in each round, and the rounds are in order.
+spec fn fills_each(entries: [LooseEntry], rounds: [Cuts]) -> Bool {
+  (every round, cuts in rounds { fills(entries, cuts, round) })
+    and every round in 1..rounds.size { rounds[round - 1][entries.size] <= rounds[round][0] }
+}
+
+// Whether, as well, each block has no runs but its one in each round.
+spec fn lays_out(entries: [LooseEntry], rounds: [Cuts]) -> Bool {
+  rounds.size >= 1 and fills_each(entries, rounds) and every entry in entries {
+    if entry is :block(block) { block.runs.size == rounds.size }
+  }
+}
+
+// Whether `count` rounds of `width` entries, from the round `first` on, cover `start..end`.
+spec fn are_back_to_back(
+  rounds: [Cuts],
+  width: Size,
+  first: Int,
+  count: Int,
+  start: Int,
+  end: Int,
+) -> Bool {
+  0 <= first < first + count <= rounds.size
+    and start < end
+    and rounds[first].get(0) == start
+    and rounds[first + count - 1].get(width) == end
+    and every round in first + 1..first + count {
+      rounds[round].get(0) == rounds[round - 1].get(width)
+    }
+}
+
+// Whether the runs share out all of the rounds in order, so that each one's count is true.
+spec fn groups(runs: [LoopRun], rounds: [Cuts], width: Size) -> Bool {
+  rounds.size == rounds_before(runs, runs.size) and every i, run in runs {
+    run.first_round == rounds_before(runs, i)
+      and are_back_to_back(rounds, width, run.first_round, run.count, run.start, run.end)
+  }
+}
+
+spec fn rounds_before(runs: [LoopRun], index: Int) -> Int {
+  if 1 <= index <= runs.size { runs[index - 1].first_round + runs[index - 1].count } else { 0 }
+}
+
+// Whether a line stands for a position. A line is named by the position of its item, and stands for
+// that item's place in each round of its block.
+pub spec fn LooseOutline.shows(self, line: Int, position: Int) -> Bool {
+  shows(@entries, @rounds, line, position)
+}
+
+spec fn shows(entries: [LooseEntry], rounds: [Cuts], line: Int, position: Int) -> Bool {
+  any i, entry in entries {
+    match entry {
+      :item(at) => at == line and any cuts in rounds { cuts.get(i) == position }
+      :block(block) => shows(block.body, block.rounds, line, position)
+    }
+  }
+}
+
+pub spec fn LooseBlock.round_start(self, index: Int) -> Int {
+  if 0 <= index < @rounds.size { @rounds[index][0] } else { -1 }
+}
+
+pub spec fn LooseBlock.round_end(self, index: Int) -> Int {
+  if 0 <= index < @rounds.size { @rounds[index][@body.size] } else { -1 }
+}
+
+pub spec fn start_of(entry: LooseEntry) -> Int {
+  match entry {
+    :item(at) => at
+    :block(block) => block.runs[0].start
+  }
+}
+
+pub spec fn end_of(entry: LooseEntry) -> Int {
+  match entry {
+    :item(at) => at + 1
+    :block(block) => block.runs[0].end
+  }
+}
+
+// Whether the entries cover `start..end` in order, and nothing else.
+pub spec fn tiles(entries: [LooseEntry], start: Int, end: Int) -> Bool {
+  if entries.is_empty() { return start == end }
+  start_of(entries[0]) == start
+    and end_of(entries[entries.size - 1]) == end
+    and (every i in 1..entries.size { start_of(entries[i]) == end_of(entries[i - 1]) })
+    and every entry in entries {
+      if entry is :block(block) { block.runs.size == 1 }
+    }
+}
+
+// Whether some entries are a block's body, at every depth, with just what's in the rounds
+// `from..to`.
+pub spec fn is_narrowed(entries: [LooseEntry], block: LooseBlock, from: Int, to: Int) -> Bool {
+  entries.size == block.body.size
+    and 0 <= from < to <= block.rounds.size
+    and every i, entry in block.body {
+      match entry {
+        :item(_) => entries[i] is :item(at) and at == block.rounds[from][i]
+        :block(inner) => entries[i] is :block(kept)
+          and is_renumbered(kept.runs, inner.runs[from..to], inner.runs[from].first_round)
+          and is_narrowed(
+            kept.body,
+            inner,
+            inner.runs[from].first_round,
+            rounds_before(inner.runs, to),
+          )
+      }
+    }
+}
+
+// Whether these are the same runs, with their rounds numbered from the round `first`.
+spec fn is_renumbered(these: [LoopRun], runs: [LoopRun], first: Int) -> Bool {
+  these.size == runs.size and every i, run in runs {
+    these[i].start == run.start
+      and these[i].end == run.end
+      and these[i].count == run.count
+      and these[i].first_round == run.first_round - first
+  }
+}
+
+// An item takes one line, and a block takes one for its count plus those of its body.
+pub spec fn line_count(entries: [LooseEntry]) -> Int {
+  claim result >= entries.size
+
+  entries.sum(entry => if entry is :block(block) { 1 + line_count(block.body) } else { 1 })
 }

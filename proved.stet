@@ -1,7 +1,8 @@
 // The package's rules, in terms of a caller's items and keys. Users can't import this file.
 
+import ./loose_outline { line_count }
 import ./outline { has_block, has_line, line_of, tiles }
-import ./refold { Block, Entry, Limit, Outline, fold }
+import ./refold { Block, Entry, Limit, LooseBlock, LooseEntry, LooseOutline, Outline, fold }
 import ./rules { Limits, Repeat }
 
 // `fold` is generic, so it's proved for an item that can have any key and any importance.
@@ -125,6 +126,100 @@ pub fn open_down_to(folded: Outline, position: Size) -> Entry {
     spec end = block.start + (index + 1) * block.unit
     entries = block.repetition(index)
   }
+}
+
+// The next three hold of any loose outline, however it was made.
+pub fn expand_loose_outline(folded: LooseOutline) -> List<Size> {
+  claim terminates
+  claim never panics except ["deep recursion"]
+
+  // Each item belongs to just one line, which is the one that expanding gives.
+  claim result.size == folded.size
+  claim every at in 0..folded.size {
+    every line: Size { folded.shows(line, at) == (line == result[at]) }
+  } by {
+    folded.shows_once(line, result[at], at)
+  }
+
+  folded.expand()
+}
+
+pub fn positions_on_loose_line(folded: LooseOutline, position: Size) -> List<Size> {
+  require position < folded.size
+  claim terminates
+  claim never panics except ["deep recursion"]
+
+  // The positions on a line are just those that expand to it, once each and in order.
+  claim every i in 1..result.size { result[i - 1] < result[i] }
+  claim if folded.expand() returns expanded {
+    every at: Size {
+      result.has(at) == (at < folded.size and expanded[at] == expanded[position])
+    }
+  }
+
+  positions = folded.positions_of(position)
+  prove every at: Size {
+    if folded.shows(positions[0], at) { at < folded.size }
+  } by {
+    folded.shows_inside(positions[0], at)
+  }
+
+  prove every at: Size {
+    every line: Size {
+      if folded.shows(positions[0], at) and folded.shows(line, at) { line == positions[0] }
+    }
+  } by {
+    folded.shows_once(line, positions[0], at)
+  }
+
+  positions
+}
+
+// Does what a viewer would to get to an item: it opens the round that has it, and so on down.
+pub fn open_loose_down_to(folded: LooseOutline, position: Size) -> LooseEntry {
+  require position < folded.size
+
+  // That reaches every item.
+  claim result is :item(at) and at == position
+  claim terminates
+  claim never panics except ["deep recursion"]
+
+  proof folded.is_tiled()
+  var entries = folded.entries
+  spec var start = 0
+  spec var end = folded.size
+  loop {
+    invariant loose_outline.tiles(entries, start, end) and start <= position < end
+    decreases line_count(entries)
+
+    proof loose_outline.tiles_hold(entries, start, end, position)
+    holder = entries.find_where(entry => entry.start() <= position < entry.end())
+      else panic("no entry has the position")
+    :block(block) = entries[holder] else return entries[holder]
+    index = round_with(block, position)
+    spec start = block.round_start(index)
+    spec end = block.round_end(index)
+    proof loose_outline.body_has_fewer_lines(entries, holder)
+    opened = block.round(index)
+    proof loose_outline.narrowing_keeps_lines(opened, block, index, index + 1)
+    entries = opened
+  }
+}
+
+fn round_with(block: LooseBlock, position: Size) -> Size {
+  proved require block.runs[0].start <= position < block.runs[0].end
+  claim result < block.round_count()
+  claim block.round_start(result) <= position < block.round_end(result)
+
+  proof block.rounds_cover(position)
+  for index in 0..block.round_count() {
+    invariant every i in 0..index { not (block.round_start(i) <= position < block.round_end(i)) }
+
+    opened = block.round(index)
+    if opened[0].start() <= position < opened[opened.size - 1].end() { return index }
+  }
+
+  panic("no round has the position")
 }
 
 pub data HasNoKey {}

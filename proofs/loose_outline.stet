@@ -1,0 +1,335 @@
+// The lemmas that loose_outline.stet's claims need.
+
+part of loose_outline
+
+proof fn round_is_in_order(entries: [LooseEntry], cuts: [Size], round: Int) {
+  require fills(entries, cuts, round)
+  claim every j in 0..cuts.size {
+    every i in 0..j { cuts[i] < cuts[j] }
+  }
+
+  prove every i in 1..cuts.size { cuts[i - 1] < cuts[i] } by {
+    prove covers(entries[i - 1], round, cuts[i - 1], cuts[i])
+  }
+}
+
+proof fn cuts_are_in_order(entries: [LooseEntry], rounds: [Cuts]) {
+  require lays_out(entries, rounds)
+  claim every cuts in rounds { cuts.size == entries.size + 1 }
+  claim every round, cuts in rounds {
+    every j in 0..cuts.size {
+      every i in 0..j { cuts[i] < cuts[j] }
+    }
+  } by {
+    round_is_in_order(entries, cuts, round)
+  }
+
+  claim every later in 0..rounds.size {
+    every round in 0..later { rounds[round][entries.size] <= rounds[later][0] }
+  } by {
+    round_ends_before(entries, rounds, round, later)
+  }
+}
+
+proof fn round_ends_before(entries: [LooseEntry], rounds: [Cuts], round: Int, later: Int) {
+  require lays_out(entries, rounds), 0 <= round < later < rounds.size
+  claim rounds[round][entries.size] <= rounds[later][0]
+  decreases later
+
+  if round < later - 1 {
+    round_ends_before(entries, rounds, round, later - 1)
+    round_is_in_order(entries, rounds[later - 1], later - 1)
+  }
+}
+
+proof fn runs_are_in_order(block: LooseBlock) {
+  claim every j in 0..block.runs.size {
+    every i in 0..j {
+      block.runs[i].first_round + block.runs[i].count <= block.runs[j].first_round
+    }
+  }
+
+  claim every i in 0..block.runs.size { block.runs[i].first_round >= i }
+  claim block.rounds.size >= block.runs.size
+}
+
+proof fn some_runs_group(block: LooseBlock, runs: [LoopRun], from: Int, to: Int) {
+  require 0 <= from < to <= block.runs.size
+
+  spec first = block.runs[from].first_round
+  spec beyond = rounds_before(block.runs, to)
+
+  require is_renumbered(runs, block.runs[from..to], first)
+
+  claim first < beyond <= block.rounds.size
+    and groups(runs, block.rounds[first..beyond], block.body.size)
+
+  runs_are_in_order(block)
+}
+
+// One entry's share of `is_narrowed`.
+spec fn is_narrowed_entry(
+  entry: LooseEntry,
+  block: LooseBlock,
+  i: Int,
+  from: Int,
+  to: Int,
+) -> Bool {
+  0 <= i < block.body.size and 0 <= from < to <= block.rounds.size and match block.body[i] {
+    :item(_) => entry is :item(at) and at == block.rounds[from][i]
+    :block(inner) => entry is :block(kept)
+      and is_renumbered(kept.runs, inner.runs[from..to], inner.runs[from].first_round)
+      and is_narrowed(kept.body, inner, inner.runs[from].first_round, rounds_before(inner.runs, to))
+  }
+}
+
+proof fn narrowed_is_laid_out(entries: [LooseEntry], block: LooseBlock, from: Int, to: Int) {
+  require is_narrowed(entries, block, from, to)
+  claim lays_out(entries, block.rounds[from..to])
+
+  prove every round in from..to {
+    every i in 0..entries.size {
+      covers(entries[i], round - from, block.rounds[round][i], block.rounds[round][i + 1])
+    }
+  } by {
+    prove covers(block.body[i], round, block.rounds[round][i], block.rounds[round][i + 1])
+  }
+}
+
+// One entry's share of `shows`.
+spec fn entry_shows(
+  entries: [LooseEntry],
+  rounds: [Cuts],
+  i: Int,
+  line: Int,
+  position: Int,
+) -> Bool {
+  0 <= i < entries.size and match entries[i] {
+    :item(at) => at == line and any cuts in rounds { cuts.get(i) == position }
+    :block(block) => shows(block.body, block.rounds, line, position)
+  }
+}
+
+// Whether a position is between the cuts `from` and `to` of a round.
+spec fn is_between(cuts: [Size], from: Int, to: Int, position: Int) -> Bool {
+  0 <= from <= to < cuts.size and cuts[from] <= position < cuts[to]
+}
+
+spec fn is_in_rounds(rounds: [Cuts], width: Int, position: Int) -> Bool {
+  any cuts in rounds { is_between(cuts, 0, width, position) }
+}
+
+// Each position of a run is in one of its rounds.
+proof fn run_holds(block: LooseBlock, index: Int, position: Int) {
+  require 0 <= index < block.runs.size, block.runs[index].start <= position < block.runs[index].end
+  claim is_in_rounds(block.rounds, block.body.size, position)
+
+  rounds_hold(block, index, block.runs[index].first_round, position)
+}
+
+proof fn rounds_hold(block: LooseBlock, index: Int, round: Int, position: Int) {
+  require 0 <= index < block.runs.size
+  require block.runs[index].first_round <= round < rounds_before(block.runs, index + 1)
+  require block.rounds[round][0] <= position < block.runs[index].end
+  claim is_in_rounds(block.rounds, block.body.size, position)
+  decreases block.rounds.size - round
+
+  if not is_between(block.rounds[round], 0, block.body.size, position) {
+    rounds_hold(block, index, round + 1, position)
+  }
+}
+
+// Each round is within one of the runs.
+proof fn round_has_a_run(block: LooseBlock, round: Int, runs: Int) {
+  require 0 <= runs <= block.runs.size, 0 <= round < rounds_before(block.runs, runs)
+  claim any run in block.runs {
+    run.start <= block.round_start(round) and block.round_end(round) <= run.end
+  }
+
+  decreases runs
+
+  if round < block.runs[runs - 1].first_round {
+    round_has_a_run(block, round, runs - 1)
+  } else {
+    cuts_are_in_order(block.body, block.rounds)
+    prove block.runs[runs - 1].start <= block.round_start(round)
+      and block.round_end(round) <= block.runs[runs - 1].end
+  }
+}
+
+// A line is in its entry's part of the first round, and all that it stands for is in that entry's
+// part of some round.
+proof fn entry_holds(entries: [LooseEntry], rounds: [Cuts], i: Int, line: Int, position: Int) {
+  require lays_out(entries, rounds), entry_shows(entries, rounds, i, line, position)
+  claim is_between(rounds[0], i, i + 1, line)
+  claim any cuts in rounds { is_between(cuts, i, i + 1, position) }
+
+  prove every round in 0..rounds.size {
+    covers(entries[i], round, rounds[round][i], rounds[round][i + 1])
+  }
+
+  if entries[i] is :block(block) {
+    cuts_are_in_order(block.body, block.rounds)
+    prove every j in 0..block.body.size {
+      if entry_shows(block.body, block.rounds, j, line, position) {
+        is_between(block.rounds[0], 0, block.body.size, line)
+          and is_in_rounds(block.rounds, block.body.size, position)
+      }
+    } by {
+      entry_holds(block.body, block.rounds, j, line, position)
+    }
+
+    shown_by_an_entry(block.body, block.rounds, line, position)
+    prove block.runs[0].start <= line < block.runs[0].end
+    prove every round, cuts in block.rounds {
+      if is_between(cuts, 0, block.body.size, position) {
+        any run in block.runs { run.start <= position < run.end }
+      }
+    } by {
+      round_has_a_run(block, round, block.runs.size)
+    }
+
+    prove every round, run in block.runs {
+      if run.start <= position < run.end { is_between(rounds[round], i, i + 1, position) }
+    }
+  }
+}
+
+proof fn shown_by_an_entry(entries: [LooseEntry], rounds: [Cuts], line: Int, position: Int) {
+  claim shows(entries, rounds, line, position)
+    == any i in 0..entries.size { entry_shows(entries, rounds, i, line, position) }
+}
+
+proof fn line_is_in_one_entry(
+  entries: [LooseEntry],
+  rounds: [Cuts],
+  i: Int,
+  line: Int,
+  position: Int,
+) {
+  require lays_out(entries, rounds), entry_shows(entries, rounds, i, line, position)
+  claim every at: Size {
+    shows(entries, rounds, line, at) == entry_shows(entries, rounds, i, line, at)
+  } by {
+    shown_by_an_entry(entries, rounds, line, at)
+    prove every j in 0..entries.size {
+      if entry_shows(entries, rounds, j, line, at) { j == i }
+    } by {
+      entry_holds(entries, rounds, i, line, position)
+      entry_holds(entries, rounds, j, line, at)
+      round_is_in_order(entries, rounds[0], 0)
+    }
+  }
+}
+
+// No position has two lines.
+proof fn has_one_line(entries: [LooseEntry], rounds: [Cuts], line: Int, other: Int, position: Int) {
+  require lays_out(entries, rounds),
+    shows(entries, rounds, line, position),
+    shows(entries, rounds, other, position)
+  claim line == other
+
+  shown_by_an_entry(entries, rounds, line, position)
+  shown_by_an_entry(entries, rounds, other, position)
+  prove every i in 0..entries.size {
+    every j in 0..entries.size {
+      if entry_shows(entries, rounds, i, line, position)
+          and entry_shows(entries, rounds, j, other, position) {
+        line == other
+      }
+    }
+  } by {
+    entry_holds(entries, rounds, i, line, position)
+    entry_holds(entries, rounds, j, other, position)
+    cuts_are_in_order(entries, rounds)
+    prove i == j
+    if entries[i] is :block(block) {
+      has_one_line(block.body, block.rounds, line, other, position)
+    }
+  }
+}
+
+pub proof fn LooseOutline.shows_once(self, line: Int, other: Int, position: Int) {
+  claim if @shows(line, position) and @shows(other, position) { line == other }
+
+  if @shows(line, position) and @shows(other, position) {
+    has_one_line(@entries, @rounds, line, other, position)
+  }
+}
+
+// A line is in the list, and so is all that it stands for.
+pub proof fn LooseOutline.shows_inside(self, line: Int, position: Int) {
+  claim if @shows(line, position) { 0 <= line < @size and 0 <= position < @size }
+
+  shown_by_an_entry(@entries, @rounds, line, position)
+  cuts_are_in_order(@entries, @rounds)
+  prove every i in 0..@entries.size {
+    if entry_shows(@entries, @rounds, i, line, position) {
+      0 <= line < @size and 0 <= position < @size
+    }
+  } by {
+    entry_holds(@entries, @rounds, i, line, position)
+  }
+}
+
+pub proof fn LooseOutline.is_tiled(self) {
+  claim tiles(@entries, 0, @size)
+
+  one_round_tiles(@entries, @rounds)
+}
+
+proof fn one_round_tiles(entries: [LooseEntry], rounds: [Cuts]) {
+  require lays_out(entries, rounds), rounds.size == 1
+  claim tiles(entries, rounds[0][0], rounds[0][entries.size])
+
+  prove every i, entry in entries {
+    start_of(entry) == rounds[0][i] and end_of(entry) == rounds[0][i + 1]
+  } by {
+    prove covers(entries[i], 0, rounds[0][i], rounds[0][i + 1])
+  }
+}
+
+// Each position is in one of the entries.
+pub proof fn tiles_hold(entries: [LooseEntry], start: Int, end: Int, position: Int) {
+  require tiles(entries, start, end), start <= position < end
+  claim any entry in entries { start_of(entry) <= position < end_of(entry) }
+  decreases entries.size
+
+  last = entries.size - 1
+  if position < start_of(entries[last]) {
+    tiles_hold(entries[..last], start, start_of(entries[last]), position)
+  }
+}
+
+// Each position of a block's first run is in one of its rounds.
+pub proof fn LooseBlock.rounds_cover(self, position: Int) {
+  require @runs[0].start <= position < @runs[0].end
+  claim any index in 0..@round_count() { @round_start(index) <= position < @round_end(index) }
+
+  run_holds(self, 0, position)
+}
+
+pub proof fn narrowing_keeps_lines(entries: [LooseEntry], block: LooseBlock, from: Int, to: Int) {
+  require is_narrowed(entries, block, from, to)
+  claim line_count(entries) == line_count(block.body)
+
+  prove every i, entry in block.body {
+    if entry is :block(inner) and entries[i] is :block(kept) {
+      line_count(kept.body) == line_count(inner.body)
+    }
+  } by {
+    if entry is :block(one) and entries[i] is :block(other) {
+      narrowing_keeps_lines(
+        other.body,
+        one,
+        one.runs[from].first_round,
+        rounds_before(one.runs, to),
+      )
+    }
+  }
+}
+
+pub proof fn body_has_fewer_lines(entries: [LooseEntry], index: Int) {
+  require 0 <= index < entries.size
+  claim if entries[index] is :block(block) { line_count(block.body) < line_count(entries) }
+}
