@@ -1,12 +1,19 @@
 // Loose folding: turns the loops that rounds.stet finds into an outline.
 
-import ./loose_outline { LooseEntry, LooseOutline, PlannedRun, block_from, outline_from, plan_of }
+import ./loose_outline {
+  LooseEntry, LooseOutline, PlannedRun, block_from, line_count, outline_from, plan_of,
+}
+import ./loose_rules { copies_in, count_lines, is_sound, keeps_ids, obeys_rules }
 import ./outline { Entry, outline_of }
 import ./rounds { match_rounds }
 import ./rules { Limit, Limits }
 
 // Returns the loose outline of some ids, or the exact one's lines if it's no shorter than those.
 pub fn loose_outline_of(ids: [Size], limits: Limits) -> LooseOutline {
+  claim result.size == ids.size and keeps_ids(result, ids)
+  claim obeys_rules(result.entries, ids, limits.min_count)
+  claim line_count(result.entries) <= exact_line_count(outline_of(ids, limits).entries)
+
   var entries = List<LooseEntry>()
   if not ids.is_empty() {
     places = match_rounds(ids, limits.max_block)
@@ -16,7 +23,9 @@ pub fn loose_outline_of(ids: [Size], limits: Limits) -> LooseOutline {
 
   exact = outline_of(ids, limits).entries
   if count_lines(entries) >= count_exact_lines(exact) { entries = loosened(exact, [0]) }
-  outline_from(entries, ids.size)
+  folded = outline_from(entries, ids.size)
+  if not is_sound(folded, ids, limits.min_count) { panic("loose folding broke one of its rules") }
+  folded
 }
 
 data Span { start: Size, end: Size }
@@ -41,6 +50,8 @@ fn Loops.add_entries(self, edit entries: List<LooseEntry>, rounds: [Span]) {
     } else {
       var runs = List<List<Span>>()
       for edit span in unread { runs.push(@read_run(edit span, length)) }
+
+      // allow(may-not-terminate): each loop is shorter than the rounds that it's in
       @add_loop(edit entries, runs, length)
       place += length
     }
@@ -100,35 +111,6 @@ fn Loops.add_loop(self, edit entries: List<LooseEntry>, runs: [List<Span>], leng
   entries.push(:block(block_from(planned, body)))
 }
 
-// Returns the most copies of the same lines that a body can be split into.
-fn copies_in(body: [LooseEntry], ids: [Size]) -> Size {
-  for unit in 1..body.size {
-    if body.size % unit == 0 and same_lines(body[..body.size - unit], body[unit..], ids) {
-      return body.size / unit
-    }
-  }
-
-  1
-}
-
-// Whether two lists of entries have the same keys, counts and ranges.
-fn same_lines(these: [LooseEntry], those: [LooseEntry], ids: [Size]) -> Bool {
-  if these.size != those.size { return false }
-  for i, entry in these {
-    is_same = match entry {
-      :item(at) => those[i] is :item(other) and ids[at] == ids[other]
-      :block(block) => those[i] is :block(other)
-        and block.low == other.low
-        and block.high == other.high
-        and same_lines(block.body, other.body, ids)
-    }
-
-    if not is_same { return false }
-  }
-
-  true
-}
-
 // Returns entries that stand for all that some copies of the same lines do.
 fn merged(copies: [[LooseEntry]]) -> List<LooseEntry> {
   var entries = List<LooseEntry>()
@@ -144,6 +126,8 @@ fn merged(copies: [[LooseEntry]]) -> List<LooseEntry> {
         }
 
         planned.sort_by_int(run => run.start)
+
+        // allow(may-not-terminate): it goes only as deep as the first copy
         entries.push(:block(block_from(planned, merged(bodies))))
       }
     }
@@ -154,8 +138,12 @@ fn merged(copies: [[LooseEntry]]) -> List<LooseEntry> {
 
 // Returns exact entries as loose ones. They're repeated at each of these distances, from 0 up.
 fn loosened(exact: [Entry], distances: [Size]) -> List<LooseEntry> {
+  claim line_count(result) == exact_line_count(exact)
+
   var entries = List<LooseEntry>()
-  for entry in exact {
+  for done, entry in exact {
+    invariant line_count(entries) == exact_line_count(exact[..done])
+
     match entry {
       :item(at) => entries.push(:item(at))
       :block(block) => {
@@ -170,10 +158,12 @@ fn loosened(exact: [Entry], distances: [Size]) -> List<LooseEntry> {
   entries
 }
 
-fn count_lines(entries: [LooseEntry]) -> Int {
-  entries.sum(entry => if entry is :block(block) { 1 + count_lines(block.body) } else { 1 })
+fn count_exact_lines(entries: [Entry]) -> Int {
+  claim result == exact_line_count(entries)
+
+  entries.sum(entry => if entry is :block(block) { 1 + count_exact_lines(block.body) } else { 1 })
 }
 
-fn count_exact_lines(entries: [Entry]) -> Int {
-  entries.sum(entry => if entry is :block(block) { 1 + count_exact_lines(block.body) } else { 1 })
+pub spec fn exact_line_count(entries: [Entry]) -> Int {
+  entries.sum(entry => if entry is :block(block) { 1 + exact_line_count(block.body) } else { 1 })
 }

@@ -1,8 +1,13 @@
 // The package's rules, in terms of a caller's items and keys. Users can't import this file.
 
+part proofs/proved
+
 import ./loose_outline { line_count }
+import ./loose_rules { obeys_rules, same_lines }
 import ./outline { has_block, has_line, line_of, tiles }
-import ./refold { Block, Entry, Limit, LooseBlock, LooseEntry, LooseOutline, Outline, fold }
+import ./refold {
+  Block, Entry, Limit, LooseBlock, LooseEntry, LooseOutline, Outline, fold, fold_loosely,
+}
 import ./rules { Limits, Repeat }
 
 // `fold` is generic, so it's proved for an item that can have any key and any importance.
@@ -126,6 +131,62 @@ pub fn open_down_to(folded: Outline, position: Size) -> Entry {
     spec end = block.start + (index + 1) * block.unit
     entries = block.repetition(index)
   }
+}
+
+// These hold because `fold_loosely` checks its answer, and would panic at a wrong one. Its own
+// claim, that it never has more lines than `fold`, is proved for these items too.
+pub fn fold_items_loosely(items: [Item], max_block: Limit, min_count: Limit) -> LooseOutline {
+  // Expanding the outline gives back the keys.
+  claim if result.expand() returns expanded {
+    expanded.size == items.size
+      and every at, shown in expanded { items[shown].key == items[at].key }
+  }
+
+  // No important item is in a block.
+  claim every entry in result.entries {
+    if entry is :block(_) {
+      every at in loose_outline.start_of(entry)..loose_outline.end_of(entry) {
+        not items[at].is_important
+      }
+    }
+  }
+
+  // Each block, at any depth, has enough rounds, takes fewer lines than the items that it stands
+  // for, and isn't a repetition of fewer lines.
+  claim are_worth_having(result.entries, items, min_count)
+
+  folded = fold_loosely(items, item => item.key, max_block, min_count, item => item.is_important)
+  prove every ids: [Size] {
+    if are_ids_of(ids, items) and obeys_rules(folded.entries, ids, min_count) {
+      are_worth_having(folded.entries, items, min_count)
+    }
+  } by {
+    rules_hold_of_keys(folded.entries, ids, items, min_count)
+  }
+
+  prove every at in 0..items.size {
+    every line: Size {
+      if folded.shows(line, at) { line < items.size }
+    }
+  } by {
+    folded.shows_inside(line, at)
+  }
+
+  prove every index, entry in folded.entries {
+    every at in loose_outline.start_of(entry)..loose_outline.end_of(entry) {
+      every line: Size {
+        if entry is :block(_) and folded.shows(line, at) {
+          at < items.size and not items[at].is_important
+        }
+      }
+    }
+  } by {
+    folded.shares_line(index, line, at)
+    folded.shows_inside(line, at)
+  }
+
+  proof folded.shows_all()
+  folded
 }
 
 // The next three hold of any loose outline, however it was made.
@@ -280,3 +341,37 @@ spec fn displaces(block: Block, repeat: Repeat) -> Bool {
 }
 
 spec fn lines_saved(unit: Int, count: Int) -> Int { unit * count - (1 + unit) }
+
+spec fn are_worth_having(entries: [LooseEntry], items: [Item], min_count: Int) -> Bool {
+  every entry in entries {
+    if entry is :block(block) {
+      block.round_count() >= max(min_count, 2)
+        and 1 + line_count(block.body) < block.runs.sum(run => run.end - run.start)
+        and (every unit in 1..block.body.size {
+          block.body.size % unit != 0
+            or not read_alike(block.body[..block.body.size - unit], block.body[unit..], items)
+        })
+        and are_worth_having(block.body, items, min_count)
+    }
+  }
+}
+
+// Whether two lists of lines have the same keys, counts and ranges, and no important item.
+spec fn read_alike(these: [LooseEntry], those: [LooseEntry], items: [Item]) -> Bool {
+  these.size == those.size and every i, entry in these {
+    match entry {
+      :item(at) => those[i] is :item(other) and are_alike(items, at, other)
+      :block(block) => those[i] is :block(other)
+        and block.low == other.low
+        and block.high == other.high
+        and read_alike(block.body, other.body, items)
+    }
+  }
+}
+
+spec fn are_alike(items: [Item], a: Size, b: Size) -> Bool {
+  max(a, b) < items.size
+    and items[a].key == items[b].key
+    and not items[a].is_important
+    and not items[b].is_important
+}

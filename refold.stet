@@ -48,6 +48,10 @@ pub fn fold_loosely<T, K: Key + Copy, E>(
   min_count: Limit = 2,
   is_important: fn(T) -> Bool = is_never_important,
 ) -> LooseOutline fails E {
+  claim if succeeds and fold(items, key, max_block, min_count, is_important) returns exact {
+    loose_outline.line_count(result.entries) <= loose.exact_line_count(exact.entries)
+  }
+
   loose.loose_outline_of(ids_of(items, key, is_important), Limits { max_block, min_count })
 }
 

@@ -249,7 +249,7 @@ proof fn has_one_line(entries: [LooseEntry], rounds: [Cuts], line: Int, other: I
   }
 }
 
-pub proof fn LooseOutline.shows_once(self, line: Int, other: Int, position: Int) {
+internal proof fn LooseOutline.shows_once(self, line: Int, other: Int, position: Int) {
   claim if @shows(line, position) and @shows(other, position) { line == other }
 
   if @shows(line, position) and @shows(other, position) {
@@ -258,7 +258,7 @@ pub proof fn LooseOutline.shows_once(self, line: Int, other: Int, position: Int)
 }
 
 // A line is in the list, and so is all that it stands for.
-pub proof fn LooseOutline.shows_inside(self, line: Int, position: Int) {
+internal proof fn LooseOutline.shows_inside(self, line: Int, position: Int) {
   claim if @shows(line, position) { 0 <= line < @size and 0 <= position < @size }
 
   shown_by_an_entry(@entries, @rounds, line, position)
@@ -272,7 +272,7 @@ pub proof fn LooseOutline.shows_inside(self, line: Int, position: Int) {
   }
 }
 
-pub proof fn LooseOutline.is_tiled(self) {
+internal proof fn LooseOutline.is_tiled(self) {
   claim tiles(@entries, 0, @size)
 
   one_round_tiles(@entries, @rounds)
@@ -302,7 +302,7 @@ pub proof fn tiles_hold(entries: [LooseEntry], start: Int, end: Int, position: I
 }
 
 // Each position of a block's first run is in one of its rounds.
-pub proof fn LooseBlock.rounds_cover(self, position: Int) {
+internal proof fn LooseBlock.rounds_cover(self, position: Int) {
   require @runs[0].start <= position < @runs[0].end
   claim any index in 0..@round_count() { @round_start(index) <= position < @round_end(index) }
 
@@ -332,4 +332,110 @@ pub proof fn narrowing_keeps_lines(entries: [LooseEntry], block: LooseBlock, fro
 pub proof fn body_has_fewer_lines(entries: [LooseEntry], index: Int) {
   require 0 <= index < entries.size
   claim if entries[index] is :block(block) { line_count(block.body) < line_count(entries) }
+}
+
+// In two or more rounds, no line stands for just one position.
+proof fn line_has_another(entries: [LooseEntry], rounds: [Cuts], line: Int, position: Int) {
+  require lays_out(entries, rounds), rounds.size >= 2, shows(entries, rounds, line, position)
+  claim any other: Size { other != position and shows(entries, rounds, line, other) }
+
+  shown_by_an_entry(entries, rounds, line, position)
+  prove every i in 0..entries.size {
+    if entry_shows(entries, rounds, i, line, position) {
+      any other: Size { other != position and shows(entries, rounds, line, other) }
+    }
+  } by {
+    if entries[i] is :block(block) {
+      runs_are_in_order(block)
+      line_has_another(block.body, block.rounds, line, position)
+    } else {
+      cuts_are_in_order(entries, rounds)
+      prove rounds[0][i] < rounds[1][i]
+      prove shows(entries, rounds, line, rounds[0][i])
+        and shows(entries, rounds, line, rounds[1][i])
+    }
+  }
+}
+
+// An item in a block of two or more rounds shares its line with another item.
+internal proof fn LooseOutline.shares_line(self, index: Int, line: Int, position: Int) {
+  require 0 <= index < @entries.size, @shows(line, position)
+  require @entries[index] is :block(outer) and outer.round_count() >= 2
+  require start_of(@entries[index]) <= position < end_of(@entries[index])
+  claim any other in 0..@size { other != position and @shows(line, other) }
+
+  shown_by_an_entry(@entries, @rounds, line, position)
+  prove covers(@entries[index], 0, @rounds[0][index], @rounds[0][index + 1])
+  prove every i in 0..@entries.size {
+    if entry_shows(@entries, @rounds, i, line, position) { i == index }
+  } by {
+    entry_holds(@entries, @rounds, i, line, position)
+    round_is_in_order(@entries, @rounds[0], 0)
+  }
+
+  if @entries[index] is :block(block) { line_has_another(block.body, block.rounds, line, position) }
+  prove any other: Size { other != position and @shows(line, other) }
+  prove every other: Size {
+    if @shows(line, other) { other < @size }
+  } by {
+    @shows_inside(line, other)
+  }
+}
+
+proof fn position_has_a_line(entries: [LooseEntry], rounds: [Cuts], position: Int) {
+  require lays_out(entries, rounds), is_in_rounds(rounds, entries.size, position)
+  claim any line: Size { shows(entries, rounds, line, position) }
+
+  prove every round, cuts in rounds {
+    every i in 0..entries.size {
+      if is_between(cuts, i, i + 1, position) {
+        any line: Size { shows(entries, rounds, line, position) }
+      }
+    }
+  } by {
+    prove covers(entries[i], round, cuts[i], cuts[i + 1])
+    match entries[i] {
+      :item(at) => prove shows(entries, rounds, at, position)
+      :block(block) => {
+        run_holds(block, round, position)
+        position_has_a_line(block.body, block.rounds, position)
+      }
+    }
+  }
+
+  prove every cuts in rounds {
+    if is_between(cuts, 0, entries.size, position) {
+      any i in 0..entries.size { is_between(cuts, i, i + 1, position) }
+    }
+  } by {
+    cuts_hold(cuts, entries.size, position)
+  }
+}
+
+proof fn cuts_hold(cuts: [Size], width: Int, position: Int) {
+  require is_between(cuts, 0, width, position)
+  claim any i in 0..width { is_between(cuts, i, i + 1, position) }
+  decreases width
+
+  if not is_between(cuts, width - 1, width, position) { cuts_hold(cuts, width - 1, position) }
+}
+
+// Each position of each entry has a line.
+internal proof fn LooseOutline.shows_all(self) {
+  claim every entry in @entries {
+    every at in start_of(entry)..end_of(entry) {
+      any line: Size { @shows(line, at) }
+    }
+  }
+
+  prove every i, entry in @entries {
+    every at in start_of(entry)..end_of(entry) {
+      any line: Size { @shows(line, at) }
+    }
+  } by {
+    round_is_in_order(@entries, @rounds[0], 0)
+    prove covers(entry, 0, @rounds[0][i], @rounds[0][i + 1])
+    prove is_between(@rounds[0], 0, @entries.size, at)
+    position_has_a_line(@entries, @rounds, at)
+  }
 }
