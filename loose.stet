@@ -141,9 +141,7 @@ fn loosened(exact: [Entry], distances: [Size]) -> List<LooseEntry> {
   claim line_count(result) == exact_line_count(exact)
 
   var entries = List<LooseEntry>()
-  for done, entry in exact {
-    invariant line_count(entries) == exact_line_count(exact[..done])
-
+  for entry in exact {
     match entry {
       :item(at) => entries.push(:item(at))
       :block(block) => {

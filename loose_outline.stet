@@ -61,10 +61,7 @@ pub fn block_from(planned: [PlannedRun], take body: List<LooseEntry>) -> LooseBl
 
   if body.is_empty() or planned.is_empty() { panic("a block is empty") }
   var runs = List<LoopRun>(), rounds = List<Cuts>(), end: Size = 0
-  for done, run in planned {
-    invariant runs.size == done and fills_each(body, rounds) and groups(runs, rounds, body.size)
-    invariant if not rounds.is_empty() { end == rounds[rounds.size - 1][body.size] }
-
+  for run in planned {
     if run.start < end or run.count == 0 { panic("a run is empty or out of order") }
     first_round = rounds.size
     end = add_rounds(edit rounds, body, run)
@@ -85,11 +82,7 @@ fn with_range(
   claim result.runs == old runs and result.body == old body and result.rounds == old rounds
 
   var low = runs[0].count, high = low
-  for done, run in runs {
-    invariant every i in 0..done { low <= runs[i].count <= high }
-    invariant (any other in runs { other.count == low })
-      and any other in runs { other.count == high }
-
+  for run in runs {
     low = min(low, run.count)
     high = max(high, run.count)
   }
@@ -107,8 +100,6 @@ fn add_rounds(edit rounds: List<Cuts>, body: [LooseEntry], run: PlannedRun) -> S
 
   var end = run.start
   for done in 0..run.count {
-    invariant fills_each(body, rounds) and (old rounds).is_prefix_of(rounds)
-    invariant rounds.size == old rounds.size + done
     invariant if done == 0 {
       end == run.start
     } else {
@@ -129,9 +120,6 @@ fn cuts_of(entries: [LooseEntry], round: Size, start: Size) -> Cuts {
 
   var cuts = List.filled(entries.size + 1, start)
   for i, entry in entries {
-    invariant cuts.size == entries.size + 1 and cuts[0] == start and cuts[i] >= start + i
-    invariant every j in 0..i { covers(entries[j], round, cuts[j], cuts[j + 1]) }
-
     match entry {
       :item(at) => {
         if round == 0 and at != cuts[i] { panic("an item is out of place") }
@@ -195,7 +183,6 @@ fn narrowed(block: LooseBlock, from: Size, to: Size) -> List<LooseEntry> {
 
   var entries = List<LooseEntry>()
   for i, entry in block.body {
-    invariant entries.size == i
     invariant every j in 0..i { is_narrowed_entry(entries[j], block, j, from, to) }
 
     match entry {
@@ -203,7 +190,6 @@ fn narrowed(block: LooseBlock, from: Size, to: Size) -> List<LooseEntry> {
       :block(inner) => {
         first = inner.runs[from].first_round
         beyond = inner.runs[to - 1].first_round + inner.runs[to - 1].count
-        proof runs_are_in_order(inner)
         runs = renumbered(inner.runs[from..to], first)
         proof some_runs_group(inner, runs, from, to)
         body = narrowed(inner, first, beyond)
@@ -241,15 +227,12 @@ fn add_expansion(edit shown: List<Size>, entries: [LooseEntry], rounds: [Cuts], 
 
   for i, entry in entries {
     invariant shown.size == rounds[round][i] and (old shown).is_prefix_of(shown)
-    invariant every at in old shown.size..shown.size { shows(entries, rounds, shown[at], at) }
 
-    spec before = shown
     match entry {
       :item(at) => shown.push(at)
       :block(block) => {
         run = block.runs[round]
         for inner in run.first_round..run.first_round + run.count {
-          invariant before.is_prefix_of(shown)
           invariant shown.size
             == if inner == run.first_round {
               run.start
@@ -257,16 +240,10 @@ fn add_expansion(edit shown: List<Size>, entries: [LooseEntry], rounds: [Cuts], 
               block.rounds[inner - 1][block.body.size]
             }
 
-          invariant every at in before.size..shown.size {
-            shows(block.body, block.rounds, shown[at], at)
-          }
-
           add_expansion(edit shown, block.body, block.rounds, inner)
         }
       }
     }
-
-    prove every at in before.size..shown.size { entry_shows(entries, rounds, i, shown[at], at) }
   }
 }
 
@@ -289,7 +266,6 @@ fn positions_in(entries: [LooseEntry], rounds: [Cuts], position: Size) -> List<S
 
   proof cuts_are_in_order(entries, rounds)
   round = rounds.partition_point(cuts => cuts[entries.size] <= position)
-  prove round < rounds.size and rounds[round][0] <= position < rounds[round][entries.size]
   holder = rounds[round].partition_point(cut => cut <= position) - 1
   prove 0 <= holder < entries.size and rounds[round][holder] <= position < rounds[round][holder + 1]
   positions = match entries[holder] {
@@ -299,12 +275,6 @@ fn positions_in(entries: [LooseEntry], rounds: [Cuts], position: Size) -> List<S
       proof runs_are_in_order(block)
       positions_in(block.body, block.rounds, position)
     }
-  }
-
-  prove positions.size >= rounds.size
-    and entry_shows(entries, rounds, holder, positions[0], position)
-  prove every at: Size {
-    positions.has(at) == entry_shows(entries, rounds, holder, positions[0], at)
   }
 
   proof line_is_in_one_entry(entries, rounds, holder, positions[0], position)

@@ -164,14 +164,6 @@ pub fn fold_items_loosely(items: [Item], max_block: Limit, min_count: Limit) -> 
     rules_hold_of_keys(folded.entries, ids, items, min_count)
   }
 
-  prove every at in 0..items.size {
-    every line: Size {
-      if folded.shows(line, at) { line < items.size }
-    }
-  } by {
-    folded.shows_inside(line, at)
-  }
-
   prove every index, entry in folded.entries {
     every at in loose_outline.start_of(entry)..loose_outline.end_of(entry) {
       every line: Size {
@@ -274,8 +266,6 @@ fn round_with(block: LooseBlock, position: Size) -> Size {
 
   proof block.rounds_cover(position)
   for index in 0..block.round_count() {
-    invariant every i in 0..index { not (block.round_start(i) <= position < block.round_end(i)) }
-
     opened = block.round(index)
     if opened[0].start() <= position < opened[opened.size - 1].end() { return index }
   }

@@ -7,10 +7,6 @@ proof fn round_is_in_order(entries: [LooseEntry], cuts: [Size], round: Int) {
   claim every j in 0..cuts.size {
     every i in 0..j { cuts[i] < cuts[j] }
   }
-
-  prove every i in 1..cuts.size { cuts[i - 1] < cuts[i] } by {
-    prove covers(entries[i - 1], round, cuts[i - 1], cuts[i])
-  }
 }
 
 proof fn cuts_are_in_order(entries: [LooseEntry], rounds: [Cuts]) {
@@ -26,19 +22,6 @@ proof fn cuts_are_in_order(entries: [LooseEntry], rounds: [Cuts]) {
 
   claim every later in 0..rounds.size {
     every round in 0..later { rounds[round][entries.size] <= rounds[later][0] }
-  } by {
-    round_ends_before(entries, rounds, round, later)
-  }
-}
-
-proof fn round_ends_before(entries: [LooseEntry], rounds: [Cuts], round: Int, later: Int) {
-  require lays_out(entries, rounds), 0 <= round < later < rounds.size
-  claim rounds[round][entries.size] <= rounds[later][0]
-  decreases later
-
-  if round < later - 1 {
-    round_ends_before(entries, rounds, round, later - 1)
-    round_is_in_order(entries, rounds[later - 1], later - 1)
   }
 }
 
@@ -91,8 +74,6 @@ proof fn narrowed_is_laid_out(entries: [LooseEntry], block: LooseBlock, from: In
     every i in 0..entries.size {
       covers(entries[i], round - from, block.rounds[round][i], block.rounds[round][i + 1])
     }
-  } by {
-    prove covers(block.body[i], round, block.rounds[round][i], block.rounds[round][i + 1])
   }
 }
 
@@ -152,8 +133,6 @@ proof fn round_has_a_run(block: LooseBlock, round: Int, runs: Int) {
     round_has_a_run(block, round, runs - 1)
   } else {
     cuts_are_in_order(block.body, block.rounds)
-    prove block.runs[runs - 1].start <= block.round_start(round)
-      and block.round_end(round) <= block.runs[runs - 1].end
   }
 }
 
@@ -163,10 +142,6 @@ proof fn entry_holds(entries: [LooseEntry], rounds: [Cuts], i: Int, line: Int, p
   require lays_out(entries, rounds), entry_shows(entries, rounds, i, line, position)
   claim is_between(rounds[0], i, i + 1, line)
   claim any cuts in rounds { is_between(cuts, i, i + 1, position) }
-
-  prove every round in 0..rounds.size {
-    covers(entries[i], round, rounds[round][i], rounds[round][i + 1])
-  }
 
   if entries[i] is :block(block) {
     cuts_are_in_order(block.body, block.rounds)
@@ -188,10 +163,6 @@ proof fn entry_holds(entries: [LooseEntry], rounds: [Cuts], i: Int, line: Int, p
     } by {
       round_has_a_run(block, round, block.runs.size)
     }
-
-    prove every round, run in block.runs {
-      if run.start <= position < run.end { is_between(rounds[round], i, i + 1, position) }
-    }
   }
 }
 
@@ -211,7 +182,6 @@ proof fn line_is_in_one_entry(
   claim every at: Size {
     shows(entries, rounds, line, at) == entry_shows(entries, rounds, i, line, at)
   } by {
-    shown_by_an_entry(entries, rounds, line, at)
     prove every j in 0..entries.size {
       if entry_shows(entries, rounds, j, line, at) { j == i }
     } by {
@@ -229,8 +199,6 @@ proof fn has_one_line(entries: [LooseEntry], rounds: [Cuts], line: Int, other: I
     shows(entries, rounds, other, position)
   claim line == other
 
-  shown_by_an_entry(entries, rounds, line, position)
-  shown_by_an_entry(entries, rounds, other, position)
   prove every i in 0..entries.size {
     every j in 0..entries.size {
       if entry_shows(entries, rounds, i, line, position)
@@ -261,7 +229,6 @@ internal proof fn LooseOutline.shows_once(self, line: Int, other: Int, position:
 internal proof fn LooseOutline.shows_inside(self, line: Int, position: Int) {
   claim if @shows(line, position) { 0 <= line < @size and 0 <= position < @size }
 
-  shown_by_an_entry(@entries, @rounds, line, position)
   cuts_are_in_order(@entries, @rounds)
   prove every i in 0..@entries.size {
     if entry_shows(@entries, @rounds, i, line, position) {
@@ -272,22 +239,7 @@ internal proof fn LooseOutline.shows_inside(self, line: Int, position: Int) {
   }
 }
 
-internal proof fn LooseOutline.is_tiled(self) {
-  claim tiles(@entries, 0, @size)
-
-  one_round_tiles(@entries, @rounds)
-}
-
-proof fn one_round_tiles(entries: [LooseEntry], rounds: [Cuts]) {
-  require lays_out(entries, rounds), rounds.size == 1
-  claim tiles(entries, rounds[0][0], rounds[0][entries.size])
-
-  prove every i, entry in entries {
-    start_of(entry) == rounds[0][i] and end_of(entry) == rounds[0][i + 1]
-  } by {
-    prove covers(entries[i], 0, rounds[0][i], rounds[0][i + 1])
-  }
-}
+internal proof fn LooseOutline.is_tiled(self) { claim tiles(@entries, 0, @size) }
 
 // Each position is in one of the entries.
 pub proof fn tiles_hold(entries: [LooseEntry], start: Int, end: Int, position: Int) {
@@ -339,18 +291,15 @@ proof fn line_has_another(entries: [LooseEntry], rounds: [Cuts], line: Int, posi
   require lays_out(entries, rounds), rounds.size >= 2, shows(entries, rounds, line, position)
   claim any other: Size { other != position and shows(entries, rounds, line, other) }
 
-  shown_by_an_entry(entries, rounds, line, position)
   prove every i in 0..entries.size {
     if entry_shows(entries, rounds, i, line, position) {
       any other: Size { other != position and shows(entries, rounds, line, other) }
     }
   } by {
     if entries[i] is :block(block) {
-      runs_are_in_order(block)
       line_has_another(block.body, block.rounds, line, position)
     } else {
       cuts_are_in_order(entries, rounds)
-      prove rounds[0][i] < rounds[1][i]
       prove shows(entries, rounds, line, rounds[0][i])
         and shows(entries, rounds, line, rounds[1][i])
     }
@@ -364,8 +313,6 @@ internal proof fn LooseOutline.shares_line(self, index: Int, line: Int, position
   require start_of(@entries[index]) <= position < end_of(@entries[index])
   claim any other in 0..@size { other != position and @shows(line, other) }
 
-  shown_by_an_entry(@entries, @rounds, line, position)
-  prove covers(@entries[index], 0, @rounds[0][index], @rounds[0][index + 1])
   prove every i in 0..@entries.size {
     if entry_shows(@entries, @rounds, i, line, position) { i == index }
   } by {
@@ -393,7 +340,6 @@ proof fn position_has_a_line(entries: [LooseEntry], rounds: [Cuts], position: In
       }
     }
   } by {
-    prove covers(entries[i], round, cuts[i], cuts[i + 1])
     match entries[i] {
       :item(at) => prove shows(entries, rounds, at, position)
       :block(block) => {
@@ -402,22 +348,6 @@ proof fn position_has_a_line(entries: [LooseEntry], rounds: [Cuts], position: In
       }
     }
   }
-
-  prove every cuts in rounds {
-    if is_between(cuts, 0, entries.size, position) {
-      any i in 0..entries.size { is_between(cuts, i, i + 1, position) }
-    }
-  } by {
-    cuts_hold(cuts, entries.size, position)
-  }
-}
-
-proof fn cuts_hold(cuts: [Size], width: Int, position: Int) {
-  require is_between(cuts, 0, width, position)
-  claim any i in 0..width { is_between(cuts, i, i + 1, position) }
-  decreases width
-
-  if not is_between(cuts, width - 1, width, position) { cuts_hold(cuts, width - 1, position) }
 }
 
 // Each position of each entry has a line.
@@ -435,7 +365,6 @@ internal proof fn LooseOutline.shows_all(self) {
   } by {
     round_is_in_order(@entries, @rounds[0], 0)
     prove covers(entry, 0, @rounds[0][i], @rounds[0][i + 1])
-    prove is_between(@rounds[0], 0, @entries.size, at)
     position_has_a_line(@entries, @rounds, at)
   }
 }
