@@ -1,7 +1,7 @@
 # Notes
 
 ## Open questions
-- **May a loose block show more items than `max_block`, once its inner blocks are written out?** Here it may. The ticket measures a round when it's matched, and then writes out inner blocks whatever that adds. So with a `max_block` of 4, `c w w t r r r c w w t r c w w t r r` gives `3(c w w t 1-3(r))`, whose round matched at a length of 4 and shows 5 items. The alternative is to write out the outer block too.
+- **Should a line that begins with my margin be escaped, where it would pass for part of a fold?** Here it is. The ticket says that labels and count lines are written as today. But with a margin of four spaces, the label `    disk full` just under a block would then read as that block's last line, which breaks rule 3. So only such lines are escaped, as "In rendering" says below. One alternative is to write them as they are, and keep that half of rule 3 only for the bar. Another is to escape every line that begins with the margin, which is simpler, but marks each indented line of a crash report.
 
 ## Rules that must always hold
 1. Expanding my outline, exact or loose, gives back my keys exactly, in their order.
@@ -11,11 +11,18 @@
 5. A block is never itself a repetition of something shorter. For a loose block, that means that its lines aren't a repetition of fewer lines with the same keys, counts and ranges.
 6. In exact folding, the repeat that saves the most lines is folded first, and nothing that could be folded is left over, inside a block or outside.
 7. Loose folding never gives more lines than exact folding, and every count or range that it shows is true.
+8. If I give no margin, or a bar and a space, the text is exactly what it was before I could choose one.
+9. Whatever the margin, the text has the same number of lines, in the same order, with the same counts.
 
 ## Other rules
 - An item takes one line, and a block takes one for its count plus those of one repetition. So `a a` stays as it is, while `a a a` and `a b a b` fold.
 - A block may be a single item.
 - A block's first repetition counts as hidden in the fold, although it's shown. So an important item is never part of a block at all.
+
+In rendering:
+- The margin is used just as I give it, once for each block that a line is inside. An empty one, or one that holds a line feed, panics, even if there's no block.
+- A label's line that begins with a bar gets its backslash whatever the margin is.
+- A line that would begin with one margin too many gets a backslash if it comes straight after a block, or straight after a label's line that reads as a count. Anywhere else it's left alone. If the margin begins with a backslash, the line gets a space instead.
 - `render` doesn't escape control characters, so a label keeps its colors.
 
 In exact folding:
@@ -28,6 +35,7 @@ In loose folding:
 - A round's length is the number of items that it shows, counting each inner block's contents once. For each length from 1 up to `max_block`, from left to right, two or more rounds that match back to back become a block of as many as match. A round never cuts an earlier block.
 - Rounds match when they show the same keys in the same order. What's a block in one round and stands once in another is that block with a count of 1. A round doesn't join if one of its inner blocks overlaps one in the rounds already taken, with neither inside the other.
 - Then, from the outside in, a block whose count never varies is written out again if that count is below `min_count`, or if it's one item twice. Each copy's inner blocks are judged on their own.
+- A loose block may show more items than `max_block`, once its inner blocks are written out. So with a `max_block` of 4, `c w w t r r r c w w t r c w w t r r` gives `3(c w w t 1-3(r))`.
 - Then, from the inside out, a block whose lines are a repetition of fewer lines becomes a block of those, with more rounds.
 - If that isn't shorter than the exact outline, the exact one's lines are returned.
 - A range is taken over every round that its line stands for. In a round that's been opened, it's taken over that round alone, and a loop that ran once there is still a block.
