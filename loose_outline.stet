@@ -3,7 +3,7 @@
 
 part proofs/loose_outline
 
-import ./outline { add_label }
+import ./outline { add_label, default_margin, is_margin }
 
 // A single item, by the first position that its line stands for, or a counted block.
 pub type LooseEntry = item(Size) | block(LooseBlock)
@@ -282,20 +282,28 @@ fn positions_in(entries: [LooseEntry], rounds: [Cuts], position: Size) -> List<S
 }
 
 // Returns the outline as text, as `Outline.render` does. A count that varies is written as a range.
-pub fn LooseOutline.render(self, label: fn(Size) -> Text) -> Text {
+pub fn LooseOutline.render(self, label: fn(Size) -> Text, margin: Str = default_margin) -> Text {
+  require is_margin(margin)
+
   var text = ""
-  add_lines(edit text, @entries, "", label)
+  add_lines(edit text, @entries, "", margin, label)
   text
 }
 
-fn add_lines(edit text: Text, entries: [LooseEntry], margin: Str, label: fn(Size) -> Text) {
+fn add_lines(
+  edit text: Text,
+  entries: [LooseEntry],
+  indent: Str,
+  margin: Str,
+  label: fn(Size) -> Text,
+) {
   for entry in entries {
     match entry {
-      :item(at) => add_label(edit text, label(at), margin)
+      :item(at) => add_label(edit text, label(at), indent)
       :block(block) => {
         range = if block.low < block.high { "{block.low} to " } else { "" }
-        text.add("{margin}{range}{block.high} times:\n")
-        add_lines(edit text, block.body, "{margin}| ", label)
+        text.add("{indent}{range}{block.high} times:\n")
+        add_lines(edit text, block.body, "{indent}{margin}", margin, label)
       }
     }
   }

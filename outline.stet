@@ -275,37 +275,46 @@ fn in_every_repetition(block: Block, in_first: [Size]) -> List<Size> {
   positions
 }
 
+pub const default_margin = "| "
+
+pub fn is_margin(text: Str) -> Bool { not text.is_empty() and not text.has('\n') }
+
 // Returns the outline as text, with a line for each item and each block's count. `label` gives the
 // text of the item at a position. A label of several lines has each of them indented, and a line
 // that begins with a bar gets a backslash, so that it isn't taken for a part of the block above it.
-pub fn Outline.render(self, label: fn(Size) -> Text) -> Text {
+//
+// A line gets `margin` once for each block that it's inside. That can be any text that isn't empty
+// and has no line feed.
+pub fn Outline.render(self, label: fn(Size) -> Text, margin: Str = default_margin) -> Text {
+  require is_margin(margin)
+
   var text = ""
-  add_lines(edit text, @entries, "", label)
+  add_lines(edit text, @entries, "", margin, label)
   text
 }
 
-fn add_lines(edit text: Text, entries: [Entry], margin: Str, label: fn(Size) -> Text) {
+fn add_lines(edit text: Text, entries: [Entry], indent: Str, margin: Str, label: fn(Size) -> Text) {
   proved require is_tiled(entries)
   claim terminates
   decreases max_nesting(entries)
 
   for entry in entries {
     match entry {
-      :item(at) => add_label(edit text, label(at), margin)
+      :item(at) => add_label(edit text, label(at), indent)
       :block(block) => {
-        text.add("{margin}{block.count} times:\n")
+        text.add("{indent}{block.count} times:\n")
         proof body_nests_less(entries, block)
-        add_lines(edit text, block.body, "{margin}| ", label)
+        add_lines(edit text, block.body, "{indent}{margin}", margin, label)
       }
     }
   }
 }
 
-// Adds an item's label, with the margin before each of its lines.
-pub fn add_label(edit text: Text, label: Str, margin: Str) {
+// Adds an item's label, with the margins of the blocks around it before each of its lines.
+pub fn add_label(edit text: Text, label: Str, indent: Str) {
   for line in label.trim_suffix("\n").split('\n') {
     escape = if needs_backslash(line) { "\\" } else { "" }
-    text.add("{margin}{escape}{line}\n")
+    text.add("{indent}{escape}{line}\n")
   }
 }
 
