@@ -284,38 +284,78 @@ pub fn is_margin(text: Str) -> Bool { not text.is_empty() and not text.has('\n')
 // that begins with a bar gets a backslash, so that it isn't taken for a part of the block above it.
 //
 // A line gets `margin` once for each block that it's inside. That can be any text that isn't empty
-// and has no line feed.
+// and has no line feed. A line that begins with it is escaped only where it would join a fold.
 pub fn Outline.render(self, label: fn(Size) -> Text, margin: Str = default_margin) -> Text {
   require is_margin(margin)
 
-  var text = ""
-  add_lines(edit text, @entries, "", margin, label)
+  var text = "", indent = ""
+  add_lines(edit text, @entries, edit indent, margin, label)
   text
 }
 
-fn add_lines(edit text: Text, entries: [Entry], indent: Str, margin: Str, label: fn(Size) -> Text) {
+fn add_lines(
+  edit text: Text,
+  entries: [Entry],
+  edit indent: Text,
+  margin: Str,
+  label: fn(Size) -> Text,
+) {
   proved require is_tiled(entries)
   claim terminates
   decreases max_nesting(entries)
 
+  var follows_fold = false
   for entry in entries {
     match entry {
-      :item(at) => add_label(edit text, label(at), indent)
+      :item(at) => add_label(edit text, label(at), indent, margin, edit follows_fold)
       :block(block) => {
+        start = text.size + indent.size
         text.add("{indent}{block.count} times:\n")
+        if follows_fold { keep_out_of_fold(edit text, start, margin) }
         proof body_nests_less(entries, block)
-        add_lines(edit text, block.body, "{indent}{margin}", margin, label)
+        indent.add(margin)
+        add_lines(edit text, block.body, edit indent, margin, label)
+        indent.truncate(indent.size - margin.size)
+        follows_fold = true
       }
     }
   }
 }
 
 // Adds an item's label, with the margins of the blocks around it before each of its lines.
-pub fn add_label(edit text: Text, label: Str, indent: Str) {
+// `follows_fold` says whether the line above ends a block, or would pass for the count of one.
+pub inline fn add_label(
+  edit text: Text,
+  label: Str,
+  indent: Str,
+  margin: Str,
+  edit follows_fold: Bool,
+) {
   for line in label.trim_suffix("\n").split('\n') {
+    start = text.size + indent.size
     escape = if needs_backslash(line) { "\\" } else { "" }
     text.add("{indent}{escape}{line}\n")
+    if follows_fold { keep_out_of_fold(edit text, start, margin) }
+    follows_fold = looks_like_count(line)
   }
+}
+
+// Escapes the last line, whose own margins end at `start`, if it would seem to have one more. It's
+// mended after it's written, since building each line apart made rendering much slower.
+pub inline fn keep_out_of_fold(edit text: Text, start: Size, margin: Str) {
+  if text.bytes[start..].starts_with(margin) {
+    text.insert(start, if margin.starts_with("\\") { " " } else { "\\" })
+  }
+}
+
+// A real count line can be behind a backslash too, if the margin begins with a digit.
+inline fn looks_like_count(line: Str) -> Bool {
+  line.strip_suffix(" times:") is some(counts) and is_count_or_range(counts.trim_prefix("\\"))
+}
+
+fn is_count_or_range(text: Str) -> Bool {
+  (low, high) = text.cut_text(" to ")
+  low.to_u64() is not none and (high else low).to_u64() is not none
 }
 
 // A bar that's already behind backslashes gets one more, so that no two lines come out the same.

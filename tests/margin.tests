@@ -1,8 +1,10 @@
 // Renders exact and loose outlines with a margin of the caller's choosing.
 
+import random
 import refold { fold, fold_loosely }
 import sim
 import tasks
+import ../samples { looping_word }
 
 type Folding = exact | loose
 
@@ -63,4 +65,107 @@ test "a margin that's empty or holds a line feed panics" {
     reason: :panic,
     ..,
   }
+}
+
+test "an indented line just after a block isn't shown in that block" {
+  folding = each(Folding.all)
+  expect rendered(folding, ["a", "a", "a", "  disk full\n  at save"], "  ")
+    == "3 times:\n  a\n\\  disk full\n  at save\n"
+  expect rendered(folding, words("a a a >b a a a >b"), ">") == "2 times:\n>3 times:\n>>a\n>\\>b\n"
+}
+
+test "an important line that begins with the margin isn't shown in the fold above it" {
+  expect rendered(each(Folding.all), words("a a a E"), "E") == "3 times:\nEa\n\\E\n"
+}
+
+test "a label that reads as a count doesn't make a fold of the line after it" {
+  (folding, count) = (each(Folding.all), each("3 times:", "1 to 3 times:"))
+  expect rendered(folding, [count, "  a"], "  ") == "{count}\n\\  a\n"
+}
+
+test "an indented line that can't pass for part of another fold is left alone" {
+  folding = each(Folding.all)
+  expect rendered(folding, ["  a", "failed 3 times:", "  b"], "  ") == "  a\nfailed 3 times:\n  b\n"
+  expect rendered(folding, ["  a", "  a", "  a", " b", "  c"], "  ") == "3 times:\n    a\n b\n  c\n"
+}
+
+test "a margin may look like an escape or a count" {
+  folding = each(Folding.all)
+  expect rendered(folding, words("a a a \\b"), "\\") == "3 times:\n\\a\n \\b\n"
+  expect rendered(folding, words("a a a |b"), "\\|") == "3 times:\n\\|a\n \\|b\n"
+  expect rendered(folding, words("a a a b c b c"), "2") == "3 times:\n2a\n\\2 times:\n2b\n2c\n"
+}
+
+// What margins and labels are made of: all that `render` writes itself, and some that it doesn't.
+table Piece | text: Str {
+  bar       | "|"
+  space     | " "
+  backslash | "\\"
+  digit     | "2"
+  count     | "2 times:"
+  range     | "1 to 2 times:"
+  box_line  | "│"
+}
+
+type Margin = List<Piece> where 1 <= it.size <= 2
+
+// A piece that's none stands for the margin.
+type Line = List<Piece?> where it.size <= 3
+type Label = List<Line> where 1 <= it.size <= 3
+
+fn reads_as_count(line: Str) -> Bool {
+  match line.trim_prefix("\\").split(' ').list() {
+    [count, "times:"] => count.to_u64() is not none
+    [low, "to", high, "times:"] => low.to_u64() is not none and high.to_u64() is not none
+    else => false
+  }
+}
+
+// How many folds each line seems to be in. A fold is a count, and then the lines after it for as
+// long as they have one more margin.
+fn apparent_depths(lines: [Str], margin: Str) -> List<Int> {
+  var depths = List<Int>(), open = 0
+  for line in lines {
+    var depth = 0
+    while depth < open and line.starts_with(margin.repeat(depth + 1)) { depth += 1 }
+    depths.push(depth)
+    open = if reads_as_count(line[depth * margin.size..]) { depth + 1 } else { depth }
+  }
+
+  depths
+}
+
+// Compares a text with the one that has bars, which other tests read back into its items.
+fn expect_like_bars(folding: Folding, items: [Str], margin: Str) {
+  with_bars = rendered(folding, items, "| ")
+  text = rendered(folding, items, margin)
+  lines = text.lines()
+  depths = apparent_depths(with_bars.lines(), "| ")
+  expect apparent_depths(lines, margin) == depths
+  for at, barred in with_bars.lines() {
+    (indent, said) = (margin.repeat(depths[at]), barred[2 * depths[at]..])
+    unescaped = "{indent}{said}"
+    if lines[at] == unescaped { continue }
+
+    // A line may only differ if it would have been misread.
+    escape = if margin.starts_with("\\") { " " } else { "\\" }
+    expect lines[at] == "{indent}{escape}{said}"
+    expect apparent_depths(lines[..at] + [unescaped[..]], margin)[at] > depths[at]
+  }
+}
+
+test "only the margin changes, except where a line would seem to be in the wrong fold" (
+  seed: u32,
+  pieces: Margin,
+  labels: [Label; 4],
+) {
+  margin = pieces.map(piece => piece.text).join("")
+  texts = labels.map(label => {
+    label.map(line => line.map(piece => piece?.text else margin[..]).join("") + "\n").join("")
+  })
+
+  var rng = random.new(seed)
+  word = looping_word(edit rng)
+  items = word.bytes.map(letter => if letter == 'A' { "E" } else { texts[letter - 'a'][..] })
+  for folding in Folding.all { expect_like_bars(folding, items, margin) }
 }
