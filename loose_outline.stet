@@ -297,14 +297,17 @@ fn add_lines(
   margin: Str,
   label: fn(Size) -> Text,
 ) {
+  claim indent == old indent
+
   var follows_fold = false
   for entry in entries {
     match entry {
       :item(at) => add_label(edit text, label(at), indent, margin, edit follows_fold)
       :block(block) => {
         range = if block.low < block.high { "{block.low} to " } else { "" }
-        start = text.size + indent.size
-        text.add("{indent}{range}{block.high} times:\n")
+        text.add(indent)
+        start = text.size
+        text.add("{range}{block.high} times:\n")
         if follows_fold { keep_out_of_fold(edit text, start, margin) }
         indent.add(margin)
         add_lines(edit text, block.body, edit indent, margin, label)

@@ -301,6 +301,7 @@ fn add_lines(
   label: fn(Size) -> Text,
 ) {
   proved require is_tiled(entries)
+  claim indent == old indent
   claim terminates
   decreases max_nesting(entries)
 
@@ -309,8 +310,9 @@ fn add_lines(
     match entry {
       :item(at) => add_label(edit text, label(at), indent, margin, edit follows_fold)
       :block(block) => {
-        start = text.size + indent.size
-        text.add("{indent}{block.count} times:\n")
+        text.add(indent)
+        start = text.size
+        text.add("{block.count} times:\n")
         if follows_fold { keep_out_of_fold(edit text, start, margin) }
         proof body_nests_less(entries, block)
         indent.add(margin)
@@ -332,9 +334,10 @@ pub inline fn add_label(
   edit follows_fold: Bool,
 ) {
   for line in label.trim_suffix("\n").split('\n') {
-    start = text.size + indent.size
+    text.add(indent)
+    start = text.size
     escape = if needs_backslash(line) { "\\" } else { "" }
-    text.add("{indent}{escape}{line}\n")
+    text.add("{escape}{line}\n")
     if follows_fold { keep_out_of_fold(edit text, start, margin) }
     follows_fold = looks_like_count(line)
   }
@@ -343,6 +346,10 @@ pub inline fn add_label(
 // Escapes the last line, whose own margins end at `start`, if it would seem to have one more. It's
 // mended after it's written, since building each line apart made rendering much slower.
 pub inline fn keep_out_of_fold(edit text: Text, start: Size, margin: Str) {
+  proved require start <= text.size and text.is_boundary(start)
+  claim margin.is_empty() or not text.bytes[start..].starts_with(margin)
+  claim (old text).bytes[start..].starts_with(margin) or text == old text
+
   if text.bytes[start..].starts_with(margin) {
     text.insert(start, if margin.starts_with("\\") { " " } else { "\\" })
   }

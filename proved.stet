@@ -283,6 +283,18 @@ pub fn fold_with_partial_key(items: [Item], max_block: Limit, min_count: Limit) 
   fold(items, ordinary_key, max_block, min_count, item => item.is_important)
 }
 
+// Neither kind of outline panics as it's rendered, with no margin or with one that's allowed. A
+// caller's own proof that it doesn't panic may rest on this.
+pub fn render_both(exact: Outline, loose: LooseOutline, label: Str, margin: Str) {
+  require not margin.is_empty() and not margin.has('\n')
+  claim never panics except ["deep recursion"]
+
+  _ = exact.render(_ => label)
+  _ = loose.render(_ => label)
+  _ = exact.render(_ => label, margin)
+  _ = loose.render(_ => label, margin)
+}
+
 fn ordinary_key(item: Item) -> Text {
   if item.is_important { fail HasNoKey {} }
   item.key
