@@ -71,7 +71,12 @@ fn main() {
       panic("{shape.name} has the wrong positions")
     }
 
-    lines = outline.render(at => "{items[at]}").count("\n")
+    text = outline.render(at => "{items[at]}")
+    if outline.render(at => "{items[at]}", margin: "│ ") != text.replace("| ", "│ ") {
+      panic("{shape.name} has the wrong margins")
+    }
+
+    lines = text.count("\n")
     Console.print("{shape.name}: {items.size} items in {lines} lines, {elapsed.ms()} ms")
   }
 }

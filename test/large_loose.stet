@@ -89,7 +89,12 @@ pub fn check(name: Str, items: [Int]) {
   }
 
   if last_item(outline) != items.size - 1 { panic("{name} opens wrongly") }
-  lines = outline.render(at => "{items[at]}").count("\n")
+  text = outline.render(at => "{items[at]}")
+  if outline.render(at => "{items[at]}", margin: "│ ") != text.replace("| ", "│ ") {
+    panic("{name} has the wrong margins")
+  }
+
+  lines = text.count("\n")
   Console.print("{name}: {items.size} items in {lines} lines, {elapsed.ms()} ms")
 }
 
