@@ -183,6 +183,7 @@ fn narrowed(block: LooseBlock, from: Size, to: Size) -> List<LooseEntry> {
 
   var entries = List<LooseEntry>()
   for i, entry in block.body {
+    // Each entry so far is the body's, with just those rounds.
     invariant every j in 0..i { is_narrowed_entry(entries[j], block, j, from, to) }
 
     match entry {

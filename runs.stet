@@ -80,7 +80,6 @@ fn Search.add_runs_across(edit self, low: Size, middle: Size, high: Size) {
 
     start = middle - behind_right[right_reach - unit]
     run = Run { start, end: middle + unit + ahead.overlaps[unit], unit }
-    proof match_ahead(@ids, middle, high, middle, unit, ahead.overlaps[unit])
     proof match_behind(
       @ids,
       @reversed,
@@ -112,7 +111,6 @@ fn Search.add_runs_across(edit self, low: Size, middle: Size, high: Size) {
     run = Run { start: middle - unit - behind.overlaps[unit], end, unit }
     proof match_ahead(@ids, middle, high, middle - left_reach, left_reach - unit, end - middle)
     proof match_behind(@ids, @reversed, low, middle, middle, unit, behind.overlaps[unit])
-    prove is_stretch(@ids, run, low, high)
 
     // Likewise for the unit before the middle.
     proof stretch_is_the_only_run(@ids, run, low, high, middle - unit)

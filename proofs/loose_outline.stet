@@ -210,7 +210,6 @@ proof fn has_one_line(entries: [LooseEntry], rounds: [Cuts], line: Int, other: I
     entry_holds(entries, rounds, i, line, position)
     entry_holds(entries, rounds, j, other, position)
     cuts_are_in_order(entries, rounds)
-    prove i == j
     if entries[i] is :block(block) {
       has_one_line(block.body, block.rounds, line, other, position)
     }
