@@ -1,0 +1,13 @@
+#!/bin/sh
+# Runs javascript/render.stet as JavaScript, where reading a string that's still growing copies it.
+set -eu
+
+if ! command -v node > /dev/null; then
+  echo "node isn't installed" > "$SKIP_FILE"
+  exit 0
+fi
+
+built=$(mktemp -d)
+trap 'rm -r "$built"' EXIT
+stet build test/javascript/render.stet --js "$built"
+node "$built/render.js"
