@@ -9,5 +9,11 @@ fi
 
 built=$(mktemp -d)
 trap 'rm -r "$built"' EXIT
-stet build test/javascript/render.stet --js "$built"
+stet build test/javascript/render.stet --js "$built" > "$built/report" 2>&1 || {
+  cat "$built/report"
+  exit 1
+}
+
+# The compiler sees some slow code that no shape may reach.
+if grep slow-in-javascript "$built/report"; then exit 1; fi
 node "$built/render.js"
