@@ -3,7 +3,7 @@
 
 part proofs/loose_outline
 
-import ./outline { add_label, default_margin, is_margin, keep_out_of_fold }
+import ./outline { add_label, add_line, default_margin, is_margin }
 
 // A single item, by the first position that its line stands for, or a counted block.
 pub type LooseEntry = item(Size) | block(LooseBlock)
@@ -286,33 +286,26 @@ fn positions_in(entries: [LooseEntry], rounds: [Cuts], position: Size) -> List<S
 pub fn LooseOutline.render(self, label: fn(Size) -> Text, margin: Str = default_margin) -> Text {
   require is_margin(margin)
 
-  var text = "", indent = ""
-  add_lines(edit text, @entries, edit indent, margin, label)
+  var text = ""
+  add_lines(edit text, @entries, "", margin, label)
   text
 }
 
 fn add_lines(
   edit text: Text,
   entries: [LooseEntry],
-  edit indent: Text,
+  indent: Str,
   margin: Str,
   label: fn(Size) -> Text,
 ) {
-  claim indent == old indent
-
   var follows_fold = false
   for entry in entries {
     match entry {
       :item(at) => add_label(edit text, label(at), indent, margin, edit follows_fold)
       :block(block) => {
         range = if block.low < block.high { "{block.low} to " } else { "" }
-        text.add(indent)
-        start = text.size
-        text.add("{range}{block.high} times:\n")
-        if follows_fold { keep_out_of_fold(edit text, start, margin) }
-        indent.add(margin)
-        add_lines(edit text, block.body, edit indent, margin, label)
-        indent.truncate(indent.size - margin.size)
+        add_line(edit text, "{range}{block.high} times:", indent, margin, follows_fold)
+        add_lines(edit text, block.body, indent + margin, margin, label)
         follows_fold = true
       }
     }

@@ -288,20 +288,13 @@ pub fn is_margin(text: Str) -> Bool { not text.is_empty() and not text.has('\n')
 pub fn Outline.render(self, label: fn(Size) -> Text, margin: Str = default_margin) -> Text {
   require is_margin(margin)
 
-  var text = "", indent = ""
-  add_lines(edit text, @entries, edit indent, margin, label)
+  var text = ""
+  add_lines(edit text, @entries, "", margin, label)
   text
 }
 
-fn add_lines(
-  edit text: Text,
-  entries: [Entry],
-  edit indent: Text,
-  margin: Str,
-  label: fn(Size) -> Text,
-) {
+fn add_lines(edit text: Text, entries: [Entry], indent: Str, margin: Str, label: fn(Size) -> Text) {
   proved require is_tiled(entries)
-  claim indent == old indent
   claim terminates
   decreases max_nesting(entries)
 
@@ -310,14 +303,9 @@ fn add_lines(
     match entry {
       :item(at) => add_label(edit text, label(at), indent, margin, edit follows_fold)
       :block(block) => {
-        text.add(indent)
-        start = text.size
-        text.add("{block.count} times:\n")
-        if follows_fold { keep_out_of_fold(edit text, start, margin) }
+        add_line(edit text, "{block.count} times:", indent, margin, follows_fold)
         proof body_nests_less(entries, block)
-        indent.add(margin)
-        add_lines(edit text, block.body, edit indent, margin, label)
-        indent.truncate(indent.size - margin.size)
+        add_lines(edit text, block.body, indent + margin, margin, label)
         follows_fold = true
       }
     }
@@ -334,25 +322,29 @@ pub inline fn add_label(
   edit follows_fold: Bool,
 ) {
   for line in label.trim_suffix("\n").split('\n') {
-    text.add(indent)
-    start = text.size
-    escape = if needs_backslash(line) { "\\" } else { "" }
-    text.add("{escape}{line}\n")
-    if follows_fold { keep_out_of_fold(edit text, start, margin) }
+    if needs_backslash(line) {
+      add_line(edit text, "\\{line}", indent, margin, follows_fold)
+    } else {
+      add_line(edit text, line, indent, margin, follows_fold)
+    }
+
     follows_fold = looks_like_count(line)
   }
 }
 
-// Escapes the last line, whose own margins end at `start`, if it would seem to have one more. It's
-// mended after it's written, since building each line apart made rendering much slower.
-pub inline fn keep_out_of_fold(edit text: Text, start: Size, margin: Str) {
-  proved require start <= text.size and text.is_boundary(start)
-  claim margin.is_empty() or not text.bytes[start..].starts_with(margin)
-  claim (old text).bytes[start..].starts_with(margin) or text == old text
+// Nothing may read `text` while it grows, since in JavaScript that copies all of it.
+pub inline fn add_line(edit text: Text, line: Str, indent: Str, margin: Str, follows_fold: Bool) {
+  escape = if follows_fold { margin_escape(line, margin) } else { "" }
+  text.add("{indent}{escape}{line}\n")
+}
 
-  if text.bytes[start..].starts_with(margin) {
-    text.insert(start, if margin.starts_with("\\") { " " } else { "\\" })
-  }
+// Returns what has to go before a line, so that it doesn't seem to have one more margin.
+inline fn margin_escape(line: Str, margin: Str) -> Str {
+  claim margin.is_empty() or not margin.bytes.is_prefix_of(result.bytes + line.bytes)
+  claim line.starts_with(margin) or result.is_empty()
+
+  if not line.starts_with(margin) { return "" }
+  if margin.starts_with("\\") { " " } else { "\\" }
 }
 
 // A real count line can be behind a backslash too, if the margin begins with a digit.
