@@ -8,12 +8,13 @@ import ../samples { looping_word }
 
 type Folding = exact | loose
 
-// Each item is its own key and label, and `E` is important.
+fn is_important(item: Str) -> Bool { item == "E" or item.contains("ERROR") }
+
+// Each item is its own key and label.
 fn rendered(folding: Folding, items: [Str], margin: Str) -> Text {
   match folding {
-    :exact => fold(items, item => item, 20, 2, item => item == "E").render(at => items[at], margin)
-    :loose =>
-      fold_loosely(items, item => item, 20, 2, item => item == "E").render(at => items[at], margin)
+    :exact => fold(items, item => item, 20, 2, is_important).render(at => items[at], margin)
+    :loose => fold_loosely(items, item => item, 20, 2, is_important).render(at => items[at], margin)
   }
 }
 
@@ -94,6 +95,23 @@ test "a margin may look like an escape or a count" {
   expect rendered(folding, words("a a a \\b"), "\\") == "3 times:\n\\a\n \\b\n"
   expect rendered(folding, words("a a a |b"), "\\|") == "3 times:\n\\|a\n \\|b\n"
   expect rendered(folding, words("a a a b c b c"), "2") == "3 times:\n2a\n\\2 times:\n2b\n2c\n"
+}
+
+test "blank lines don't let an indented line join the fold above them" {
+  folding = each(Folding.all)
+  items = words("retry retry retry") + ["", "  ", "    ERROR disk full", "    at main"]
+  expect rendered(folding, items, "    ")
+    == "3 times:\n    retry\n\n  \n\\    ERROR disk full\n    at main\n"
+  expect rendered(folding, ["3 times:\n\t \r", "  b"], "  ") == "3 times:\n\t \r\n\\  b\n"
+  expect rendered(folding, ["start", "", "    at main"], "    ") == "start\n\n    at main\n"
+}
+
+test "a blank line that's escaped ends the fold, and so does any other control character" {
+  folding = each(Folding.all)
+  expect rendered(folding, ["a", "a", "a", "  ", "  b"], "  ") == "3 times:\n  a\n\\  \n  b\n"
+  control = each("\u{b}", "\u{c}", "\u{1b}")
+  expect rendered(folding, ["a", "a", "a", control, "  b"], "  ")
+    == "3 times:\n  a\n{control}\n  b\n"
 }
 
 // What margins and labels are made of: all that `render` writes itself, and some that it doesn't.
