@@ -4,7 +4,7 @@ import random
 import refold { fold, fold_loosely }
 import sim
 import tasks
-import ../samples { looping_word }
+import ../samples { all_words, looping_word }
 
 type Folding = exact | loose
 
@@ -115,14 +115,16 @@ test "a blank line that's escaped ends the fold, and so does any other control c
 }
 
 // What margins and labels are made of: all that `render` writes itself, and some that it doesn't.
-table Piece | text: Str {
-  bar       | "|"
-  space     | " "
-  backslash | "\\"
-  digit     | "2"
-  count     | "2 times:"
-  range     | "1 to 2 times:"
-  box_line  | "│"
+table Piece       | text: Str {
+  bar             | "|"
+  space           | " "
+  backslash       | "\\"
+  digit           | "2"
+  count           | "2 times:"
+  range           | "1 to 2 times:"
+  box_line        | "│"
+  tab             | "\t"
+  carriage_return | "\r"
 }
 
 type Margin = List<Piece> where 1 <= it.size <= 2
@@ -140,27 +142,32 @@ fn reads_as_count(line: Str) -> Bool {
 }
 
 // How many folds each line seems to be in. A fold is a count, and then the lines after it for as
-// long as they have one more margin.
+// long as they have one more margin. A blank line doesn't end one.
 fn apparent_depths(lines: [Str], margin: Str) -> List<Int> {
   var depths = List<Int>(), open = 0
   for line in lines {
     var depth = 0
     while depth < open and line.starts_with(margin.repeat(depth + 1)) { depth += 1 }
     depths.push(depth)
-    open = if reads_as_count(line[depth * margin.size..]) { depth + 1 } else { depth }
+    said = line[depth * margin.size..]
+    if said.bytes.all(byte => byte is ' ' | '\t' | '\r') { continue }
+    open = if reads_as_count(said) { depth + 1 } else { depth }
   }
 
   depths
 }
 
+// Unlike `lines`, this keeps a carriage return.
+fn lines_of(text: Str) -> List<Str> { text.trim_suffix("\n").split('\n').list() }
+
 // Compares a text with the one that has bars, which other tests read back into its items.
 fn expect_like_bars(folding: Folding, items: [Str], margin: Str) {
   with_bars = rendered(folding, items, "| ")
   text = rendered(folding, items, margin)
-  lines = text.lines()
-  depths = apparent_depths(with_bars.lines(), "| ")
+  lines = lines_of(text)
+  depths = apparent_depths(lines_of(with_bars), "| ")
   expect apparent_depths(lines, margin) == depths
-  for at, barred in with_bars.lines() {
+  for at, barred in lines_of(with_bars) {
     (indent, said) = (margin.repeat(depths[at]), barred[2 * depths[at]..])
     unescaped = "{indent}{said}"
     if lines[at] == unescaped { continue }
@@ -186,4 +193,14 @@ test "only the margin changes, except where a line would seem to be in the wrong
   word = looping_word(edit rng)
   items = word.bytes.map(letter => if letter == 'A' { "E" } else { texts[letter - 'a'][..] })
   for folding in Folding.all { expect_like_bars(folding, items, margin) }
+}
+
+test "no three lines after a block or a count seem to be in the wrong fold" {
+  (folding, margin) = (each(Folding.all), each("  ", "\t", ">", "\\", "2"))
+  kinds: List<Text> = ["", " ", "\r", "x", "2 times:", margin, "{margin}x"]
+  for word in all_words("0123456", 3) {
+    round = words("a a a") + word.bytes.map(digit => kinds[digit - '0'][..])
+    expect_like_bars(folding, round + words("b c b c"), margin)
+    expect_like_bars(folding, round.repeat(2), margin)
+  }
 }
