@@ -1,12 +1,12 @@
 # Notes
 
 ## Open questions
-- **Should a line that begins with my margin be escaped, where it would pass for part of a fold?** Here it is. The ticket says that labels and count lines are written as today. But with a margin of four spaces, the label `    disk full` just under a block would then read as that block's last line, which breaks rule 3. So only such lines are escaped, as "In rendering" says below. One alternative is to write them as they are, and keep that half of rule 3 only for the bar. Another is to escape every line that begins with the margin, which is simpler, but marks each indented line of a crash report.
+None.
 
 ## Rules that must always hold
 1. Expanding my outline, exact or loose, gives back my keys exactly, in their order.
 2. I can reach every one of my items from the outline, and each belongs to just one line.
-3. An item that I marked important is never in a fold, and no item is rendered as part of a fold that it isn't in.
+3. An item that I marked important is never in a fold, and no item is rendered as part of a fold that it isn't in. Blank lines don't let it pass for that.
 4. Every fold takes fewer lines than the items that it stands for, repeats at least as often as I asked, and is no longer than I allowed. A loose fold's rounds are added together, and their length is the one at which they matched.
 5. A block is never itself a repetition of something shorter. For a loose block, that means that its lines aren't a repetition of fewer lines with the same keys, counts and ranges.
 6. In exact folding, the repeat that saves the most lines is folded first, and nothing that could be folded is left over, inside a block or outside.
@@ -22,7 +22,7 @@
 In rendering:
 - The margin is used just as I give it, once for each block that a line is inside. An empty one, or one that holds a line feed, panics, even if there's no block.
 - A label's line that begins with a bar gets its backslash whatever the margin is.
-- A line that would begin with one margin too many gets a backslash if it comes straight after a block, or straight after a label's line that reads as a count. Anywhere else it's left alone. If the margin begins with a backslash, the line gets a space instead.
+- A line that would begin with one margin too many gets a backslash if it comes straight after a block, or straight after a label's line that reads as a count. Blank lines in between are passed over, unless they were escaped themselves. Anywhere else it's left alone. If the margin begins with a backslash, the line gets a space instead.
 - `render` doesn't escape control characters, so a label keeps its colors.
 
 In exact folding:

@@ -313,7 +313,8 @@ fn add_lines(edit text: Text, entries: [Entry], indent: Str, margin: Str, label:
 }
 
 // Adds an item's label, with the margins of the blocks around it before each of its lines.
-// `follows_fold` says whether the line above ends a block, or would pass for the count of one.
+// `follows_fold` says whether the line above ends a block, or would pass for the count of one. It
+// passes over blank lines, unless they're escaped.
 pub inline fn add_label(
   edit text: Text,
   label: Str,
@@ -329,6 +330,7 @@ pub inline fn add_label(
     }
 
     follows_fold = looks_like_count(line)
+      or (follows_fold and is_blank(line) and margin_escape(line, margin).is_empty())
   }
 }
 
@@ -346,6 +348,10 @@ inline fn margin_escape(line: Str, margin: Str) -> Str {
   if not line.starts_with(margin) { return "" }
   if margin.starts_with("\\") { " " } else { "\\" }
 }
+
+const blanks = ascii_set(" \t\r")
+
+fn is_blank(line: Str) -> Bool { line.skip(0, blanks) == line.size }
 
 // A real count line can be behind a backslash too, if the margin begins with a digit.
 inline fn looks_like_count(line: Str) -> Bool {
