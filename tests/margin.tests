@@ -114,6 +114,63 @@ test "a blank line that's escaped ends the fold, and so does any other control c
     == "3 times:\n  a\n{control}\n  b\n"
 }
 
+const red = "\u{1b}[31m"
+
+// What's written for some labels that come straight after a block.
+fn after_retries(labels: [Str], margin: Str) -> Text {
+  text = rendered(each(Folding.all), words("retry retry retry") + labels, margin)
+  text.strip_prefix("3 times:\n{margin}retry\n") else panic("the block is missing")
+}
+
+test "a bar behind a color code gets its backslash" {
+  expect after_retries(["{red}| ERROR disk full"], "| ") == "\\{red}| ERROR disk full\n"
+  expect after_retries(["{red}ERROR disk full"], "| ") == "{red}ERROR disk full\n"
+  expect after_retries(["a", "\\{red}\\| b"], "| ") == "a\n\\\\{red}\\| b\n"
+}
+
+test "a color code doesn't hide a margin, a count or a blank line" {
+  expect after_retries(["{red}    ERROR disk full"], "    ") == "\\{red}    ERROR disk full\n"
+  expect rendered(each(Folding.all), ["{red}3 times:", "    b"], "    ")
+    == "{red}3 times:\n\\    b\n"
+  expect after_retries([red, "    b"], "    ") == "{red}\n\\    b\n"
+}
+
+test "a margin is compared without its color codes" {
+  expect after_retries(["│ b"], "{red}│ ") == "\\│ b\n"
+  expect after_retries(["\\b"], "{red}\\") == " \\b\n"
+}
+
+test "a margin of nothing but color codes goes by its exact text" {
+  expect after_retries(["{red}b"], red) == "\\{red}b\n"
+  expect after_retries([red, "{red}b"], red) == "\\{red}\n{red}b\n"
+  label = each("b", "\u{1b}[1m{red}b")
+  expect after_retries([label], red) == "{label}\n"
+}
+
+test "a line that begins with the margin's exact text is escaped, even if that ends inside a code" {
+  expect after_retries([">{red}b"], ">\u{1b}[3") == "\\>{red}b\n"
+}
+
+test "a color code has any digits, semicolons and colons" {
+  code = each("\u{1b}[m", "\u{1b}[1;31m", "\u{1b}[38:5:196m", "{red}{red}")
+  expect after_retries(["{code}| b"], "| ") == "\\{code}| b\n"
+}
+
+test "nothing else is taken for a color code" {
+  other = each(
+    "\u{1b}",
+    "\u{1b}[",
+    "\u{1b}[31",
+    "\u{1b}[2K",
+    "\u{1b}[?1m",
+    "\u{1b}m",
+    "[31m",
+    "\u{1b}[{red}m",
+    "\u{1b}é",
+  )
+  expect after_retries(["{other}| b"], "| ") == "{other}| b\n"
+}
+
 // What margins and labels are made of: all that `render` writes itself, and some that it doesn't.
 table Piece       | text: Str {
   bar             | "|"
