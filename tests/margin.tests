@@ -236,20 +236,26 @@ fn expect_like_bars(folding: Folding, items: [Str], margin: Str) {
   }
 }
 
+// Loops of items that have these labels.
+fn items_from(seed: u32, labels: [Label], margin: Str) -> List<Text> {
+  texts = labels.map(label => {
+    label.map(line => line.map(piece => piece?.text else margin).join("") + "\n").join("")
+  })
+
+  var rng = random.new(seed)
+  looping_word(edit rng).bytes.map(letter => if letter == 'A' { "E" } else { texts[letter - 'a'] })
+}
+
 test "only the margin changes, except where a line would seem to be in the wrong fold" (
   seed: u32,
   pieces: Margin,
   labels: [Label; 4],
 ) {
   margin = pieces.map(piece => piece.text).join("")
-  texts = labels.map(label => {
-    label.map(line => line.map(piece => piece?.text else margin[..]).join("") + "\n").join("")
-  })
-
-  var rng = random.new(seed)
-  word = looping_word(edit rng)
-  items = word.bytes.map(letter => if letter == 'A' { "E" } else { texts[letter - 'a'][..] })
-  for folding in Folding.all { expect_like_bars(folding, items, margin) }
+  items = items_from(seed, labels, margin)
+  for folding in Folding.all {
+    expect_like_bars(folding, items.map(item => item[..]), margin)
+  }
 }
 
 test "no three lines after a block or a count seem to be in the wrong fold" {
@@ -259,5 +265,39 @@ test "no three lines after a block or a count seem to be in the wrong fold" {
     round = words("a a a") + word.bytes.map(digit => kinds[digit - '0'][..])
     expect_like_bars(folding, round + words("b c b c"), margin)
     expect_like_bars(folding, round.repeat(2), margin)
+  }
+}
+
+const reset = "\u{1b}[m"
+
+// Scatters color codes through a text, in the same way each time that it's given the same seed.
+fn painted(text: Str, seed: u32) -> Text {
+  var rng = random.new(Int(seed) + text.size), colored = ""
+  for character in text.chars {
+    while rng.below(3) == 0 {
+      colored.add(if rng.below(2) == 0 { red } else { reset })
+    }
+
+    colored.push_char(character)
+  }
+
+  colored
+}
+
+test "a terminal shows the same characters, wherever the labels and the margin have color codes" (
+  seed: u32,
+  pieces: Margin,
+  labels: [Label; 4],
+) {
+  for margin in ["| ", pieces.map(piece => piece.text).join("")] {
+    items = items_from(seed, labels, margin)
+    colored = items.map(item => if is_important(item) { item } else { painted(item, seed) })
+    for folding in Folding.all {
+      expected = rendered(folding, items.map(item => item[..]), margin)
+      for colored_margin in [margin, painted(margin, seed), "{red}{margin}{reset}"] {
+        text = rendered(folding, colored.map(item => item[..]), colored_margin)
+        expect text.replace(red, "").replace(reset, "") == expected
+      }
+    }
   }
 }
