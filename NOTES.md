@@ -6,12 +6,12 @@ None.
 ## Rules that must always hold
 1. Expanding my outline, exact or loose, gives back my keys exactly, in their order.
 2. I can reach every one of my items from the outline, and each belongs to just one line.
-3. An item that I marked important is never in a fold, and no item is rendered as part of a fold that it isn't in. Blank lines don't let it pass for that.
+3. An item that I marked important is never in a fold, and no item is rendered as part of a fold that it isn't in. Neither blank lines nor color codes let it pass for that.
 4. Every fold takes fewer lines than the items that it stands for, repeats at least as often as I asked, and is no longer than I allowed. A loose fold's rounds are added together, and their length is the one at which they matched.
 5. A block is never itself a repetition of something shorter. For a loose block, that means that its lines aren't a repetition of fewer lines with the same keys, counts and ranges.
 6. In exact folding, the repeat that saves the most lines is folded first, and nothing that could be folded is left over, inside a block or outside.
 7. Loose folding never gives more lines than exact folding, and every count or range that it shows is true.
-8. If I give no margin, or a bar and a space, the text is exactly what it was before I could choose one.
+8. If I give no margin, or a bar and a space, the text is exactly what it was before I could choose one, except that color codes no longer hide a leading bar from its backslash.
 9. Whatever the margin, the text has the same number of lines, in the same order, with the same counts.
 
 ## Other rules
@@ -23,7 +23,8 @@ In rendering:
 - The margin is used just as I give it, once for each block that a line is inside. An empty one, or one that holds a line feed, panics, even if there's no block.
 - A label's line that begins with a bar gets its backslash whatever the margin is.
 - A line that would begin with one margin too many gets a backslash if it comes straight after a block, or straight after a label's line that reads as a count. Blank lines in between are passed over, unless they were escaped themselves. Anywhere else it's left alone. If the margin begins with a backslash, the line gets a space instead.
-- `render` doesn't escape control characters, so a label keeps its colors.
+- `render` doesn't escape control characters, so a label keeps its colors. Every escape is decided as if color codes weren't there, and so is whether it's a backslash or a space.
+- Color codes are found in one pass, in each label's line and in the margin apart. So what's left on both sides of one doesn't make another.
 
 In exact folding:
 - A repeat is ranked by the lines that it saves by itself. The folds inside it don't count, and are searched for once it's chosen.

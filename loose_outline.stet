@@ -3,7 +3,7 @@
 
 part proofs/loose_outline
 
-import ./outline { add_label, add_line, default_margin, is_margin }
+import ./outline { Margin, add_label, add_line, default_margin, is_margin }
 
 // A single item, by the first position that its line stands for, or a counted block.
 pub type LooseEntry = item(Size) | block(LooseBlock)
@@ -287,7 +287,7 @@ pub fn LooseOutline.render(self, label: fn(Size) -> Text, margin: Str = default_
   require is_margin(margin)
 
   var text = ""
-  add_lines(edit text, @entries, "", margin, label)
+  add_lines(edit text, @entries, "", Margin.new(margin), label)
   text
 }
 
@@ -295,7 +295,7 @@ fn add_lines(
   edit text: Text,
   entries: [LooseEntry],
   indent: Str,
-  margin: Str,
+  margin: Margin,
   label: fn(Size) -> Text,
 ) {
   var follows_fold = false
@@ -304,8 +304,9 @@ fn add_lines(
       :item(at) => add_label(edit text, label(at), indent, margin, edit follows_fold)
       :block(block) => {
         range = if block.low < block.high { "{block.low} to " } else { "" }
-        add_line(edit text, "{range}{block.high} times:", indent, margin, follows_fold)
-        add_lines(edit text, block.body, indent + margin, margin, label)
+        line = "{range}{block.high} times:"
+        add_line(edit text, line, line, indent, margin, follows_fold)
+        add_lines(edit text, block.body, indent + margin.text, margin, label)
         follows_fold = true
       }
     }

@@ -3,6 +3,7 @@
 part proofs/outline
 
 import ./choice { choose_repeats, could_fold, is_settled, prevails }
+import ./colors { may_have_colors, starts_alike, without_colors }
 import ./rules { Limits, Repeat, has_period, is_foldable, may_fold }
 
 // A single item, by its position, or a counted block.
@@ -279,21 +280,34 @@ pub const default_margin = "| "
 
 pub fn is_margin(text: Str) -> Bool { not text.is_empty() and not text.has('\n') }
 
+// A margin as it's written, and as a terminal shows it.
+pub type Margin { pub readonly text: Str, visible: Text }
+  claim starts_alike(@text, @visible)
+
+pub fn Margin.new(text: Str) -> Margin { Margin { text, visible: without_colors(text) } }
+
 // Returns the outline as text, with a line for each item and each block's count. `label` gives the
 // text of the item at a position. A label of several lines has each of them indented, and a line
 // that begins with a bar gets a backslash, so that it isn't taken for a part of the block above it.
 //
 // A line gets `margin` once for each block that it's inside. That can be any text that isn't empty
 // and has no line feed. A line that begins with it is escaped only where it would join a fold.
+// Escapes are decided as if color codes weren't there.
 pub fn Outline.render(self, label: fn(Size) -> Text, margin: Str = default_margin) -> Text {
   require is_margin(margin)
 
   var text = ""
-  add_lines(edit text, @entries, "", margin, label)
+  add_lines(edit text, @entries, "", Margin.new(margin), label)
   text
 }
 
-fn add_lines(edit text: Text, entries: [Entry], indent: Str, margin: Str, label: fn(Size) -> Text) {
+fn add_lines(
+  edit text: Text,
+  entries: [Entry],
+  indent: Str,
+  margin: Margin,
+  label: fn(Size) -> Text,
+) {
   proved require is_tiled(entries)
   claim terminates
   decreases max_nesting(entries)
@@ -303,9 +317,10 @@ fn add_lines(edit text: Text, entries: [Entry], indent: Str, margin: Str, label:
     match entry {
       :item(at) => add_label(edit text, label(at), indent, margin, edit follows_fold)
       :block(block) => {
-        add_line(edit text, "{block.count} times:", indent, margin, follows_fold)
+        line = "{block.count} times:"
+        add_line(edit text, line, line, indent, margin, follows_fold)
         proof body_nests_less(entries, block)
-        add_lines(edit text, block.body, indent + margin, margin, label)
+        add_lines(edit text, block.body, indent + margin.text, margin, label)
         follows_fold = true
       }
     }
@@ -319,34 +334,52 @@ pub inline fn add_label(
   edit text: Text,
   label: Str,
   indent: Str,
-  margin: Str,
+  margin: Margin,
   edit follows_fold: Bool,
 ) {
   for line in label.trim_suffix("\n").split('\n') {
-    if needs_backslash(line) {
-      add_line(edit text, "\\{line}", indent, margin, follows_fold)
+    visible: Str = if may_have_colors(line) { without_colors(line) } else { line }
+    if needs_backslash(visible) {
+      add_line(edit text, "\\{line}", "\\{visible}", indent, margin, follows_fold)
     } else {
-      add_line(edit text, line, indent, margin, follows_fold)
+      add_line(edit text, line, visible, indent, margin, follows_fold)
     }
 
-    follows_fold = looks_like_count(line)
-      or (follows_fold and is_blank(line) and margin_escape(line, margin).is_empty())
+    follows_fold = looks_like_count(visible)
+      or (follows_fold and is_blank(visible) and not margin.begins(line, visible))
   }
 }
 
-// Nothing may read `text` while it grows, since in JavaScript that copies all of it.
-pub inline fn add_line(edit text: Text, line: Str, indent: Str, margin: Str, follows_fold: Bool) {
-  escape = if follows_fold { margin_escape(line, margin) } else { "" }
+// `visible` is the line without its color codes. Nothing may read `text` while it grows, since in
+// JavaScript that copies all of it.
+pub inline fn add_line(
+  edit text: Text,
+  line: Str,
+  visible: Str,
+  indent: Str,
+  margin: Margin,
+  follows_fold: Bool,
+) {
+  escape = if follows_fold { margin_escape(line, visible, margin) } else { "" }
   text.add("{indent}{escape}{line}\n")
 }
 
 // Returns what has to go before a line, so that it doesn't seem to have one more margin.
-inline fn margin_escape(line: Str, margin: Str) -> Str {
-  claim margin.is_empty() or not margin.bytes.is_prefix_of(result.bytes + line.bytes)
-  claim line.starts_with(margin) or result.is_empty()
+inline fn margin_escape(line: Str, visible: Str, margin: Margin) -> Str {
+  claim margin.text.is_empty() or not margin.text.bytes.is_prefix_of(result.bytes + line.bytes)
+  claim margin.visible.is_empty()
+    or not margin.visible.bytes.is_prefix_of(result.bytes + visible.bytes)
+  claim result.is_empty()
+    or line.starts_with(margin.text)
+    or (not margin.visible.is_empty() and visible.starts_with(margin.visible))
 
-  if not line.starts_with(margin) { return "" }
-  if margin.starts_with("\\") { " " } else { "\\" }
+  if not margin.begins(line, visible) { return "" }
+  if margin.visible.starts_with("\\") { " " } else { "\\" }
+}
+
+// Whether a line begins with the margin, either exactly or on a terminal.
+inline fn Margin.begins(self, line: Str, visible: Str) -> Bool {
+  line.starts_with(@text) or (not @visible.is_empty() and visible.starts_with(@visible))
 }
 
 const blanks = ascii_set(" \t\r")
