@@ -105,7 +105,35 @@ test "each copy of a block that's written out has its inner blocks judged on the
   expect folded("xawbawwwbxawbawwwwbxawbawb", 20, 3) == "3(xawba1-4(w)b)"
 }
 
+test "a runaway repeat is folded, even beside a loop that only folds loosely" {
+  var word = "ababcbcac".repeat(900)
+  for round in 0..3000 { word.add("x{"w".repeat(3 + round % 6)}t") }
+  result = fold_word(word, each(9, 20))
+  expect result.render(at => word[at..at + 1]).count("\n") == 14
+  expect written(word, result.entries) == "900(2(ab)cbcac)3000(x3-8(w)t)"
+}
+
+test "exact and loose parts are both tied to their original positions" {
+  word = "ababcbcac".repeat(4) + "Exwwwtxwtxwwt"
+  expect folded(word) == "4(2(ab)cbcac)E3(x1-3(w)t)"
+  expect fold_word(word).positions_of(0) == [0, 2, 9, 11, 18, 20, 27, 29]
+  expect fold_word(word).positions_of(38) == [38, 39, 40, 43, 46, 47]
+}
+
+test "a part that's a tie takes the exact lines" {
+  expect folded("aababxwwwtxwtxwwt") == "a2(ab)3(x1-3(w)t)"
+}
+
+// Puts a word inside a loose block, where the exact outline can't take its place.
+fn in_loose_rounds(word: Str) -> Text { "x{word}wwwx{word}wx{word}ww" }
+
 test "a block whose lines repeat becomes a block of fewer lines" {
+  word = in_loose_rounds("bcacababc".repeat(6) + "b")
+  expect folded(word, 20, 3) == "3(x6(bcacababc)b1-3(w))"
+  expect fold_word(word, 20, 3).positions_of(1)[..7] == [1, 10, 19, 28, 37, 46, 60]
+}
+
+test "such a block has the same lines when it's outermost" {
   word = "bcacababc".repeat(6) + "bExwwwtxwtxwwt"
   expect folded(word, 20, 3) == "6(bcacababc)bE3(x1-3(w)t)"
   expect fold_word(word, 20, 3).positions_of(0) == [0, 9, 18, 27, 36, 45]
