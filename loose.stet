@@ -13,6 +13,7 @@ pub fn loose_outline_of(ids: [Size], limits: Limits) -> LooseOutline {
   claim result.size == ids.size and keeps_ids(result, ids)
   claim obeys_rules(result.entries, ids, limits.min_count)
   claim line_count(result.entries) <= exact_line_count(outline_of(ids, limits).entries)
+  claim is_nowhere_longer(result.entries, outline_of(ids, limits).entries)
 
   var entries = List<LooseEntry>()
   if not ids.is_empty() {
@@ -164,4 +165,21 @@ fn count_exact_lines(entries: [Entry]) -> Int {
 
 pub spec fn exact_line_count(entries: [Entry]) -> Int {
   entries.sum(entry => if entry is :block(block) { 1 + exact_line_count(block.body) } else { 1 })
+}
+
+// Whether the entries have no more lines than the exact ones, between any two cuts.
+pub spec fn is_nowhere_longer(entries: [LooseEntry], exact: [Entry]) -> Bool {
+  every i: Int, j: Int, k: Int, l: Int {
+    if i <= k and j <= l and is_cut(entries, exact, i, j) and is_cut(entries, exact, k, l) {
+      line_count(entries[i..k]) <= exact_line_count(exact[j..l])
+    }
+  }
+}
+
+// Whether two entries start at the same position, or else both lists end there.
+spec fn is_cut(entries: [LooseEntry], exact: [Entry], i: Int, j: Int) -> Bool {
+  if i == entries.size { return j == exact.size }
+  0 <= i < entries.size
+    and 0 <= j < exact.size
+    and loose_outline.start_of(entries[i]) == outline.start_of(exact[j])
 }

@@ -2,7 +2,7 @@ import random
 import sim
 import tasks
 import ./loose_model { Line, plain_loose_outline }
-import ./model { is_repetition, plain_outline }
+import ./model { is_repetition }
 import ./refold { LooseBlock, fold, fold_loosely }
 import ./samples { Steps, all_words, grown_word, looping_word }
 
@@ -202,17 +202,8 @@ fn lines_in(text: Str) -> Int { text.bytes.count(byte => byte.is_letter() or byt
 fn expect_like_model(word: Str, max_block: Limit, min_count: Limit) {
   result = fold_word(word, max_block, min_count)
   lines = plain_loose_outline(word, max_block, min_count)
-  loose = loose_model.written(word, lines)
-  exact = plain_outline(word, max_block, min_count)
-  is_shorter = lines_in(loose) < lines_in(exact)
-  expect (word, written(word, result.entries)) == (word, if is_shorter { loose } else { exact })
-  if is_shorter {
-    expect as_lines(result, result.entries) == lines
-  } else {
-    expect result.expand()
-      == fold(word.bytes, letter => letter, max_block, min_count, is_capital).expand()
-  }
-
+  expect (word, written(word, result.entries)) == (word, loose_model.written(word, lines))
+  expect as_lines(result, result.entries) == lines
   expect_rules(word, result, min_count)
 }
 
@@ -320,6 +311,11 @@ test "loops whose counts vary fold as the model says" (seed: u32) {
 test "blocks whose lines may repeat fold as the model says" (counts: [SmallLimit; 6]) {
   word = stuttering(counts.map(count => Size(1 + count % 3))) + "Exwwwtxwtxwwt"
   expect_like_model(word, 20, each(3, 4))
+}
+
+test "such blocks fold as the model says inside another" (counts: [SmallLimit; 6]) {
+  word = in_loose_rounds(stuttering(counts.map(count => Size(1 + count % 3))))
+  expect_like_model(word, 20, 3)
 }
 
 test "a Fibonacci word, whose repeats overlap at every scale, folds as the model says" {

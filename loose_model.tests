@@ -1,5 +1,7 @@
-// A slow, plain loose folder, written from the words of the first four steps in README.md. It
-// shares no code with the package. Each letter is an item, and a capital is important.
+// A slow, plain loose folder, written from the words of the five steps in README.md. It shares
+// no code with the package. Each letter is an item, and a capital is important.
+
+import ./model { plain_outline }
 
 // A line, with all that it stands for: an item's positions, or the start and count of each run.
 pub type Line = item(List<Size>) | block(List<(Size, Size)>, List<Line>)
@@ -17,7 +19,9 @@ pub fn plain_loose_outline(word: Str, max_block: Int, min_count: Int) -> List<Li
     nodes = folded_at(word, nodes, length)
   }
 
-  lines_of([nodes], max(min_count, 2)).map(line => with_fewest_lines(word, line))
+  loose = lines_of([nodes], max(min_count, 2)).map(line => with_fewest_lines(word, line))
+  exact = lines_of([read_nodes(plain_outline(word, max_block, min_count), 0).nodes], 2)
+  best_of_each_part(loose, exact)
 }
 
 // The positions of the items that some nodes show.
@@ -175,6 +179,59 @@ fn together(a: Line, b: Line) -> Line {
   :block(runs, body) = a else panic("the lines differ")
   :block(more, other) = b else panic("the lines differ")
   :block((runs + more).sorted(), List.filled_by(body.size, i => together(body[i], other[i])))
+}
+
+data Reading { nodes: List<Node>, end: Size, unread: Str }
+
+// Reads an exact outline such as `3(ab)c`, up to its end or a bracket that it didn't open.
+fn read_nodes(text: Str, start: Size) -> Reading {
+  var nodes = List<Node>(), end = start, unread = text
+  while unread.get(0) is some(first) and first != ')' {
+    if first.is_digit() {
+      (count, some(inside)) = unread.cut('(') else panic("a count has no block")
+      var rounds = List<List<Node>>()
+      for _ in 0..(count.to_int() else panic("not a count")) {
+        round = read_nodes(inside, end)
+        rounds.push(round.nodes)
+        end = round.end
+        unread = round.unread
+      }
+
+      nodes.push(:block(rounds))
+    } else {
+      nodes.push(:item(end))
+      end += 1
+    }
+
+    unread = unread[1..]
+  }
+
+  Reading { nodes, end, unread }
+}
+
+// Step 5.
+fn best_of_each_part(loose: [Line], exact: [Line]) -> List<Line> {
+  cuts = loose.map(start_of).filter(at => exact.any(line => start_of(line) == at))
+  var lines = List<Line>()
+  for i, from in cuts {
+    to = cuts.get(i + 1) else Size.largest()
+    these = loose.filter(line => from <= start_of(line) < to)
+    those = exact.filter(line => from <= start_of(line) < to)
+    lines.append(if height_of(these) < height_of(those) { these } else { those })
+  }
+
+  lines
+}
+
+fn start_of(line: Line) -> Size {
+  match line {
+    :item(positions) => positions[0]
+    :block(runs, _) => runs[0].0
+  }
+}
+
+fn height_of(lines: [Line]) -> Int {
+  lines.sum(line => if line is :block(_, body) { 1 + height_of(body) } else { 1 })
 }
 
 // Writes lines as in `3(c1-3(w)t)`.

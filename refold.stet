@@ -40,7 +40,7 @@ pub fn fold<T, K: Key + Copy, E>(
 
 // Like `fold`, but a loop's rounds match even if the loops inside them ran different numbers of
 // times. The shortest rounds are folded first, and `max_block` limits the items that a round shows,
-// counting each inner block's contents once. The outline never has more lines than `fold`'s.
+// counting each inner block's contents once. No part of the outline has more lines than `fold`'s.
 pub fn fold_loosely<T, K: Key + Copy, E>(
   items: [T],
   key: fn(T) -> K fails E,
@@ -50,6 +50,7 @@ pub fn fold_loosely<T, K: Key + Copy, E>(
 ) -> LooseOutline fails E {
   claim if succeeds and fold(items, key, max_block, min_count, is_important) returns exact {
     loose_outline.line_count(result.entries) <= loose.exact_line_count(exact.entries)
+      and loose.is_nowhere_longer(result.entries, exact.entries)
   }
 
   loose.loose_outline_of(ids_of(items, key, is_important), Limits { max_block, min_count })
