@@ -10,7 +10,7 @@ None.
 4. Every fold takes fewer lines than the items that it stands for, repeats at least as often as I asked, and is no longer than I allowed. A loose fold's rounds are added together, and their length is the one at which they matched.
 5. A block is never itself a repetition of something shorter. For a loose block, that means that its lines aren't a repetition of fewer lines with the same keys, counts and ranges.
 6. In exact folding, the repeat that saves the most lines is folded first, and nothing that could be folded is left over, inside a block or outside.
-7. Loose folding never gives more lines than exact folding, and every count or range that it shows is true.
+7. Loose folding never gives more lines than exact folding, in all or in any part, and every count or range that it shows is true.
 8. If I give no margin, or a bar and a space, the text is exactly what it was before I could choose one, except that color codes no longer hide a leading bar from its backslash.
 9. Whatever the margin, the text has the same number of lines, in the same order, with the same counts.
 
@@ -38,5 +38,5 @@ In loose folding:
 - Then, from the outside in, a block whose count never varies is written out again if that count is below `min_count`, or if it's one item twice. Each copy's inner blocks are judged on their own.
 - A loose block may show more items than `max_block`, once its inner blocks are written out. So with a `max_block` of 4, `c w w t r r r c w w t r c w w t r r` gives `3(c w w t 1-3(r))`.
 - Then, from the inside out, a block whose lines are a repetition of fewer lines becomes a block of those, with more rounds.
-- If that isn't shorter than the exact outline, the exact one's lines are returned.
+- Then the list is cut into parts, wherever an outermost entry starts both in that outline and in the exact one. A part keeps its loose lines if they're fewer, and otherwise takes the exact ones. Nothing is chosen inside a block, or folded again afterwards.
 - A range is taken over every round that its line stands for. In a round that's been opened, it's taken over that round alone, and a loop that ran once there is still a block.

@@ -1,14 +1,16 @@
 // Loose folding: turns the loops that rounds.stet finds into an outline.
 
+part proofs/loose
+
 import ./loose_outline {
-  LooseEntry, LooseOutline, PlannedRun, block_from, line_count, outline_from, plan_of,
+  LooseEntry, LooseOutline, PlannedRun, block_from, check_tiling, line_count, outline_from, plan_of,
 }
 import ./loose_rules { copies_in, count_lines, is_sound, keeps_ids, obeys_rules }
 import ./outline { Entry, outline_of }
 import ./rounds { match_rounds }
 import ./rules { Limit, Limits }
 
-// Returns the loose outline of some ids, or the exact one's lines if it's no shorter than those.
+// Returns the loose outline of some ids, with the exact one's lines wherever it's no shorter.
 pub fn loose_outline_of(ids: [Size], limits: Limits) -> LooseOutline {
   claim result.size == ids.size and keeps_ids(result, ids)
   claim obeys_rules(result.entries, ids, limits.min_count)
@@ -22,9 +24,8 @@ pub fn loose_outline_of(ids: [Size], limits: Limits) -> LooseOutline {
     loops.add_entries(edit entries, [Span { start: 0, end: ids.size }])
   }
 
-  exact = outline_of(ids, limits).entries
-  if count_lines(entries) >= count_exact_lines(exact) { entries = loosened(exact, [0]) }
-  folded = outline_from(entries, ids.size)
+  check_tiling(entries, ids.size)
+  folded = outline_from(shorter_parts(entries, outline_of(ids, limits).entries), ids.size)
   if not is_sound(folded, ids, limits.min_count) { panic("loose folding broke one of its rules") }
   folded
 }
@@ -137,9 +138,53 @@ fn merged(copies: [[LooseEntry]]) -> List<LooseEntry> {
   entries
 }
 
+// Cuts two outlines wherever an entry starts in both. Of each part, it returns the loose entries if
+// they have fewer lines, and otherwise the exact ones.
+fn shorter_parts(take loose: List<LooseEntry>, exact: [Entry]) -> List<LooseEntry> {
+  spec size = position_of(exact, exact.size)
+  proved require loose_outline.tiles(loose, 0, size) and outline.tiles(exact, 0, size)
+  claim line_count(result) <= exact_line_count(exact) and is_nowhere_longer(result, exact)
+
+  proof loose_outline.tiles_stay_inside(loose, 0, size)
+  proof outline.tiles_are_in_order(exact, 0, size)
+  var chosen = List<LooseEntry>(), part = List<LooseEntry>(), from = 0, to = 0
+  for done, entry in take loose {
+    invariant 0 <= from <= to <= exact.size
+    invariant is_chosen(chosen, exact[..from], 0, position_of(exact, from))
+    invariant is_open_part(part, exact, from, to, loose_position_of(old loose, done))
+
+    end = entry.end()
+    spec reached = to
+    part.push(entry)
+    while to < exact.size and exact[to].start() < end {
+      invariant reached <= to <= exact.size
+      invariant every j in reached..to { outline.start_of(exact[j]) < end }
+
+      to += 1
+    }
+
+    prove has_no_inner_cut(part, exact, from, to, end)
+    if exact[to - 1].end() != end { continue }
+    rival = exact[from..to]
+    if count_lines(part) >= count_exact_lines(rival) {
+      part = loosened(rival, [0])
+      proof exact_part_is_chosen(part, rival, position_of(exact, from), end)
+    } else {
+      proof loose_part_is_chosen(part, exact, from, to, end)
+    }
+
+    proof parts_join(chosen, part, exact, from, to)
+    chosen.append(replace(edit part, []))
+    from = to
+  }
+
+  chosen
+}
+
 // Returns exact entries as loose ones. They're repeated at each of these distances, from 0 up.
 fn loosened(exact: [Entry], distances: [Size]) -> List<LooseEntry> {
   claim line_count(result) == exact_line_count(exact)
+  claim if distances.get(0) == 0 { has_same_lines(result, exact) }
 
   var entries = List<LooseEntry>()
   for entry in exact {

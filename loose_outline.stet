@@ -50,18 +50,32 @@ pub fn plan_of(run: LoopRun) -> PlannedRun { PlannedRun { start: run.start, coun
 pub fn outline_from(take entries: List<LooseEntry>, size: Size) -> LooseOutline {
   claim result.entries == old entries and result.size == size
 
+  cuts = cuts_of_whole(entries, size)
+  LooseOutline { size, entries, rounds: [cuts] }
+}
+
+// Panics unless the entries cover `0..size` in order.
+pub fn check_tiling(entries: [LooseEntry], size: Size) {
+  claim tiles(entries, 0, size)
+
+  _ = cuts_of_whole(entries, size)
+}
+
+fn cuts_of_whole(entries: [LooseEntry], size: Size) -> Cuts {
   cuts = cuts_of(entries, 0, 0)
   if cuts[entries.size] != size or not has_runs(entries, 1) { panic("the entries don't fit") }
-  LooseOutline { size, entries, rounds: [cuts] }
+  cuts
 }
 
 // Panics unless the runs are in order, and each inner block has a run in its place in each round.
 pub fn block_from(planned: [PlannedRun], take body: List<LooseEntry>) -> LooseBlock {
-  claim result.body == old body
+  claim result.body == old body and result.runs[0].start == planned[0].start
 
   if body.is_empty() or planned.is_empty() { panic("a block is empty") }
   var runs = List<LoopRun>(), rounds = List<Cuts>(), end: Size = 0
-  for run in planned {
+  for done, run in planned {
+    invariant runs.size == done and if done > 0 { runs[0].start == planned[0].start }
+
     if run.start < end or run.count == 0 { panic("a run is empty or out of order") }
     first_round = rounds.size
     end = add_rounds(edit rounds, body, run)

@@ -240,6 +240,11 @@ internal proof fn LooseOutline.shows_inside(self, line: Int, position: Int) {
 
 internal proof fn LooseOutline.is_tiled(self) { claim tiles(@entries, 0, @size) }
 
+pub proof fn tiles_stay_inside(entries: [LooseEntry], start: Int, end: Int) {
+  require tiles(entries, start, end)
+  claim every entry in entries { start <= start_of(entry) < end_of(entry) <= end }
+}
+
 // Each position is in one of the entries.
 pub proof fn tiles_hold(entries: [LooseEntry], start: Int, end: Int, position: Int) {
   require tiles(entries, start, end), start <= position < end

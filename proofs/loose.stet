@@ -1,0 +1,142 @@
+// The lemmas that loose.stet's claims need.
+
+part of loose
+
+// The position that the first `count` entries reach.
+spec fn position_of(exact: [Entry], count: Int) -> Int {
+  if 1 <= count <= exact.size { outline.end_of(exact[count - 1]) } else { 0 }
+}
+
+spec fn loose_position_of(entries: [LooseEntry], count: Int) -> Int {
+  if 1 <= count <= entries.size { loose_outline.end_of(entries[count - 1]) } else { 0 }
+}
+
+// Whether both lists of entries begin at `start`, and each entry starts in `start..end`.
+spec fn lie_in(entries: [LooseEntry], exact: [Entry], start: Int, end: Int) -> Bool {
+  if entries.is_empty() { return exact.is_empty() and start == end }
+  not exact.is_empty()
+    and loose_outline.start_of(entries[0]) == start
+    and outline.start_of(exact[0]) == start
+    and (every entry in entries { start <= loose_outline.start_of(entry) < end })
+    and every entry in exact { start <= outline.start_of(entry) < end }
+}
+
+// Whether some entries will do in place of the exact ones for `start..end`.
+spec fn is_chosen(entries: [LooseEntry], exact: [Entry], start: Int, end: Int) -> Bool {
+  lie_in(entries, exact, start, end)
+    and line_count(entries) <= exact_line_count(exact)
+    and is_nowhere_longer(entries, exact)
+}
+
+// Whether a part and `exact[from..to]` start together, and at no other position up to `end`.
+spec fn has_no_inner_cut(part: [LooseEntry], exact: [Entry], from: Int, to: Int, end: Int) -> Bool {
+  0 <= from < to <= exact.size
+    and not part.is_empty()
+    and loose_outline.start_of(part[0]) == position_of(exact, from)
+    and (every entry in part {
+      position_of(exact, from) <= loose_outline.start_of(entry) < end
+    })
+    and (every j in from..to { outline.start_of(exact[j]) < end })
+    and every i in 1..part.size {
+      every j in from..to {
+        loose_outline.start_of(part[i]) != outline.start_of(exact[j])
+      }
+    }
+}
+
+// Whether a part has been read up to `end`, and isn't complete yet.
+spec fn is_open_part(part: [LooseEntry], exact: [Entry], from: Int, to: Int, end: Int) -> Bool {
+  if part.is_empty() { return from == to and position_of(exact, to) == end }
+  has_no_inner_cut(part, exact, from, to, end)
+    and position_of(exact, to) != end
+    and (to == exact.size or position_of(exact, to) > end)
+}
+
+// Whether each entry starts where its exact one does, and has as many lines.
+spec fn has_same_lines(entries: [LooseEntry], exact: [Entry]) -> Bool {
+  entries.size == exact.size and every i, entry in exact {
+    loose_outline.start_of(entries[i]) == outline.start_of(entry) and match entry {
+      :item(_) => entries[i] is :item(_)
+      :block(block) =>
+        entries[i] is :block(other) and line_count(other.body) == exact_line_count(block.body)
+    }
+  }
+}
+
+proof fn same_lines_add_up(entries: [LooseEntry], exact: [Entry], from: Int, to: Int) {
+  require has_same_lines(entries, exact), 0 <= from <= to <= exact.size
+  claim line_count(entries[from..to]) == exact_line_count(exact[from..to])
+  decreases to
+
+  if from < to { same_lines_add_up(entries, exact, from, to - 1) }
+}
+
+proof fn exact_part_is_chosen(part: [LooseEntry], exact: [Entry], start: Int, end: Int) {
+  require has_same_lines(part, exact), outline.tiles(exact, start, end)
+  claim is_chosen(part, exact, start, end)
+
+  outline.tiles_are_in_order(exact, start, end)
+  same_lines_add_up(part, exact, 0, exact.size)
+  prove every i: Int, j: Int, k: Int, l: Int {
+    if i <= k and j <= l and is_cut(part, exact, i, j) and is_cut(part, exact, k, l) {
+      line_count(part[i..k]) <= exact_line_count(exact[j..l])
+    }
+  } by {
+    prove i == j and k == l
+    same_lines_add_up(part, exact, i, k)
+  }
+}
+
+proof fn loose_part_is_chosen(part: [LooseEntry], exact: [Entry], from: Int, to: Int, end: Int) {
+  require outline.tiles(exact, 0, position_of(exact, exact.size))
+  require has_no_inner_cut(part, exact, from, to, end)
+  require line_count(part) <= exact_line_count(exact[from..to])
+  claim is_chosen(part, exact[from..to], position_of(exact, from), end)
+
+  outline.tiles_are_in_order(exact, 0, position_of(exact, exact.size))
+  prove every i: Int, j: Int {
+    if is_cut(part, exact[from..to], i, j) {
+      (i == 0 and j == 0) or (i == part.size and j == to - from)
+    }
+  }
+}
+
+proof fn parts_join(chosen: [LooseEntry], part: [LooseEntry], exact: [Entry], from: Int, to: Int) {
+  require 0 <= from < to <= exact.size
+  require is_chosen(chosen, exact[..from], 0, position_of(exact, from))
+  require is_chosen(part, exact[from..to], position_of(exact, from), position_of(exact, to))
+  claim is_chosen(chosen + part, exact[..to], 0, position_of(exact, to))
+
+  spec both = chosen + part
+  spec n = chosen.size
+
+  // Each cut is one of the earlier parts', or one of the new part's.
+  prove every i: Int, j: Int {
+    if is_cut(both, exact[..to], i, j) {
+      if i < n {
+        j < from and is_cut(chosen, exact[..from], i, j)
+      } else {
+        j >= from and is_cut(part, exact[from..to], i - n, j - from)
+      }
+    }
+  }
+
+  prove is_cut(chosen, exact[..from], n, from) and is_cut(part, exact[from..to], 0, 0)
+  prove every i: Int, j: Int, k: Int, l: Int {
+    if i <= k and j <= l and is_cut(both, exact[..to], i, j) and is_cut(both, exact[..to], k, l) {
+      line_count(both[i..k]) <= exact_line_count(exact[..to][j..l])
+    }
+  } by {
+    if k < n {
+      prove both[i..k] == chosen[i..k] and exact[..to][j..l] == exact[..from][j..l]
+    } else if i >= n {
+      prove both[i..k] == part[i - n..k - n]
+        and exact[..to][j..l] == exact[from..to][j - from..l - from]
+    } else {
+      prove both[i..k] == chosen[i..n] + part[0..k - n]
+      prove exact[..to][j..l] == exact[..from][j..from] + exact[from..to][0..l - from]
+      prove line_count(chosen[i..n]) <= exact_line_count(exact[..from][j..from])
+      prove line_count(part[0..k - n]) <= exact_line_count(exact[from..to][0..l - from])
+    }
+  }
+}
