@@ -2,7 +2,7 @@
 // the shapes that are hard for exact folding. work.sh counts the work on the loops.
 
 import random
-import refold { LooseOutline }
+import refold { LooseEntry, LooseOutline }
 import ./large
 
 pub type Shape = waits | nested_waits | interrupted | branching
@@ -76,6 +76,29 @@ pub fn slow_items_of(shape: SlowShape, size: Size) -> List<Int> {
 // What work.sh measures.
 pub fn fold_shape(shape: Shape, size: Size) -> Size {
   refold.fold_loosely(items_of(shape, size), item => item, max_block: size).size
+}
+
+// What opening.sh measures.
+pub fn fold_and_open(items: [Int], should_open: Bool) -> Size {
+  outline = refold.fold_loosely(items, item => item, max_block: items.size)
+  if should_open { open_all(outline.entries, 0) } else { outline.size }
+}
+
+// Opens every round, depth first, and returns the position after the last item. It panics unless
+// the items come in order from `start`.
+fn open_all(entries: [LooseEntry], start: Size) -> Size {
+  var next = start
+  for entry in entries {
+    if entry.start() != next { panic("an entry opens out of order") }
+    if entry is :block(block) {
+      // allow(may-not-terminate): a round has fewer lines than its block
+      for index in 0..block.round_count() { next = open_all(block.round(index), next) }
+    } else {
+      next += 1
+    }
+  }
+
+  next
 }
 
 pub fn check(name: Str, items: [Int]) {
