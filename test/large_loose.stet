@@ -8,7 +8,7 @@ import ./large
 pub type Shape = waits | nested_waits | interrupted | branching
 
 // These take more than n log n.
-pub type SlowShape = overlapping | many_lengths | deep | two_halves
+pub type SlowShape = overlapping | many_lengths | deep | restarts | two_halves
 
 fn items_of(shape: Shape, size: Size) -> List<Int> {
   var items = List<Int>(), rng = random.new(1), round = 0
@@ -46,7 +46,7 @@ fn overlapping(round: Int, half: Int) -> List<Int> {
 }
 
 pub fn slow_items_of(shape: SlowShape, size: Size) -> List<Int> {
-  var items = List<Int>(), round = 0
+  var items = List<Int>(), rng = random.new(1), round = 0
   while items.size < size {
     match shape {
       // These nearly repeat at every scale, which takes n log² n.
@@ -57,6 +57,9 @@ pub fn slow_items_of(shape: SlowShape, size: Size) -> List<Int> {
 
       // `a a a b a b c a b c d` and so on, where each loop holds the one before.
       :deep => items.append(List.filled_by(max(round, 1), at => at))
+
+      // At a million items, each attempt takes from 1 to 1,000 steps.
+      :restarts => items.append(List.filled_by(1 + rng.below(size.isqrt()), at => at))
 
       // The worst case. Any round in one half could join any in the other, but for the ten items
       // between them. So a tenth of all lengths have a long stretch that nearly matches.
