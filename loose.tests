@@ -3,7 +3,7 @@ import sim
 import tasks
 import ./loose_model { Line, plain_loose_outline }
 import ./model { is_repetition }
-import ./refold { LooseBlock, fold, fold_loosely }
+import ./refold { EntryView, LooseBlock, fold, fold_loosely }
 import ./samples { Steps, all_words, grown_word, looping_word }
 
 // Each letter is an item. A capital is important, and has the same key as its small letter.
@@ -99,6 +99,26 @@ test "an opened round has ranges of its own" {
   expect starts_and_counts(innermost) == [(2, 2), (6, 1), (11, 3)]
   expect written(word, outer.round(0)) == "b2(o1-2(r)c)e"
   expect written(word, outer.round(1)) == "b1(o3(r)c)e"
+}
+
+test "a view opens one round after another, and each outlives the view that it came from" {
+  result = fold_word("borrcorceborrrce")
+  var views = result.views(), counts = List<Size>()
+  while views.find_where(entry => entry is :block(_)) is some(i) and views[i] is :block(block) {
+    counts.push(block.high())
+    views = block.round(block.round_count() - 1)
+  }
+
+  expect counts == [2, 1, 3] and views is [:item(13)]
+}
+
+test "a view doesn't open a round that belongs to a later run" {
+  sim.allow_panics(1)
+  result = fold_word("cwwwtcwtcwwt")
+  [:block(outer)] = result.views() else panic("no block")
+  [_, :block(waits), _] = outer.round(1) else panic("no inner block")
+  expect waits.round(0) is [:item(6)]
+  expect tasks.isolated(() => waits.round(1).size) fails tasks.StopReport { reason: :panic, .. }
 }
 
 test "each copy of a block that's written out has its inner blocks judged on their own" {
@@ -214,6 +234,7 @@ fn expect_rules(word: Str, result: LooseOutline, min_count: Limit) {
   expect result.size == word.size
   expect shown.map(at => word[at]) == word.bytes
   expect opened(result.entries) == everything
+  expect_opens_alike(result.views(), result.entries)
   for at in everything {
     expect result.positions_of(at) == everything.filter(other => shown[other] == shown[at])
   }
@@ -255,6 +276,32 @@ fn opened(entries: [LooseEntry]) -> List<Size> {
   }
 
   positions
+}
+
+// Checks that views say what the entries do, and go on doing so as their rounds are opened.
+fn expect_opens_alike(views: [EntryView], entries: [LooseEntry]) {
+  expect_same_facts(views, entries)
+  for i, entry in entries {
+    if views[i] is :block(viewed) and entry is :block(block) {
+      for index in 0..block.round_count() {
+        expect_opens_alike(viewed.round(index), block.round(index))
+      }
+    }
+  }
+}
+
+fn expect_same_facts(views: [EntryView], entries: [LooseEntry]) {
+  expect views.map(entry => (entry.start(), entry.end(), entry is :item(_)))
+    == entries.map(entry => (entry.start(), entry.end(), entry is :item(_)))
+  for i, entry in entries {
+    if views[i] is :block(viewed) and entry is :block(block) {
+      expect (viewed.low(), viewed.high()) == (block.low, block.high)
+      expect viewed.runs() == block.runs and viewed.round_count() == block.round_count()
+      last = block.round_count() - 1
+      expect viewed.round(last)[0].start() == block.round(last)[0].start()
+      expect_same_facts(viewed.body(), block.body)
+    }
+  }
 }
 
 fn blocks_in(entries: [LooseEntry]) -> List<LooseBlock> {

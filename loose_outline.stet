@@ -1,7 +1,7 @@
 // The outline that loose folding gives. A block's rounds can differ in size, so it keeps the
 // positions of each one, where an exact block works them out.
 
-part proofs/loose_outline
+part views, proofs/loose_outline
 
 import ./outline { Margin, add_label, add_line, default_margin, is_margin }
 
@@ -95,13 +95,23 @@ fn with_range(
   proved require groups(runs, rounds, body.size) and runs.size >= 1
   claim result.runs == old runs and result.body == old body and result.rounds == old rounds
 
+  (low, high) = range_of(runs)
+  LooseBlock { runs, low, high, body, rounds }
+}
+
+// Returns the least and the greatest count.
+fn range_of(runs: [LoopRun]) -> (Size, Size) {
+  proved require runs.size >= 1
+  claim every run in runs { result.0 <= run.count <= result.1 }
+  claim (any run in runs { run.count == result.0 }) and any run in runs { run.count == result.1 }
+
   var low = runs[0].count, high = low
   for run in runs {
     low = min(low, run.count)
     high = max(high, run.count)
   }
 
-  LooseBlock { runs, low, high, body, rounds }
+  (low, high)
 }
 
 // Adds a run's rounds, back to back, and returns where they end.
@@ -182,6 +192,9 @@ pub fn LooseBlock.round_count(self) -> Size { @rounds.size }
 
 // Returns the outline of one round, counting from 0 through all of the block's runs. It's the body,
 // with that round's positions and counts, so each of its own blocks has a single run.
+//
+// That's a copy of all that the round holds, at every depth. To open many rounds of a deep outline,
+// use `LooseOutline.views`.
 pub fn LooseBlock.round(self, index: Size) -> List<LooseEntry> {
   require index < @round_count()
   claim is_narrowed(result, self, index, index + 1)

@@ -16,6 +16,8 @@ pub type LooseOutline = loose_outline.LooseOutline
 pub type LooseEntry = loose_outline.LooseEntry
 pub type LooseBlock = loose_outline.LooseBlock
 pub type LoopRun = loose_outline.LoopRun
+pub type EntryView = loose_outline.EntryView
+pub type BlockView = loose_outline.BlockView
 
 // Any Int from 0 up.
 pub type Limit = rules.Limit

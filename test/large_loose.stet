@@ -2,7 +2,7 @@
 // the shapes that are hard for exact folding. work.sh counts the work on the loops.
 
 import random
-import refold { LooseEntry, LooseOutline }
+import refold { EntryView, LooseOutline }
 import ./large
 
 pub type Shape = waits | nested_waits | interrupted | branching
@@ -84,12 +84,12 @@ pub fn fold_shape(shape: Shape, size: Size) -> Size {
 // What opening.sh measures.
 pub fn fold_and_open(items: [Int], should_open: Bool) -> Size {
   outline = refold.fold_loosely(items, item => item, max_block: items.size)
-  if should_open { open_all(outline.entries, 0) } else { outline.size }
+  if should_open { open_all(outline.views(), 0) } else { outline.size }
 }
 
 // Opens every round, depth first, and returns the position after the last item. It panics unless
 // the items come in order from `start`.
-fn open_all(entries: [LooseEntry], start: Size) -> Size {
+fn open_all(entries: [EntryView], start: Size) -> Size {
   var next = start
   for entry in entries {
     if entry.start() != next { panic("an entry opens out of order") }
@@ -115,6 +115,7 @@ pub fn check(name: Str, items: [Int]) {
   }
 
   if last_item(outline) != items.size - 1 { panic("{name} opens wrongly") }
+  if open_all(outline.views(), 0) != items.size { panic("{name} doesn't open to every item") }
   text = outline.render(at => "{items[at]}")
   if outline.render(at => "{items[at]}", margin: "│ ") != text.replace("| ", "│ ") {
     panic("{name} has the wrong margins")
