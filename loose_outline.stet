@@ -1,7 +1,7 @@
 // The outline that loose folding gives. A block's rounds can differ in size, so it keeps the
 // positions of each one, where an exact block works them out.
 
-part views, proofs/loose_outline
+part views, proofs/loose_outline, proofs/views
 
 import ./outline { Margin, add_label, add_line, default_margin, is_margin }
 
@@ -459,6 +459,7 @@ pub spec fn is_narrowed(entries: [LooseEntry], block: LooseBlock, from: Int, to:
         :item(_) => entries[i] is :item(at) and at == block.rounds[from][i]
         :block(inner) => entries[i] is :block(kept)
           and is_renumbered(kept.runs, inner.runs[from..to], inner.runs[from].first_round)
+          and has_rounds_of(kept, inner, from, to)
           and is_narrowed(
             kept.body,
             inner,
@@ -467,6 +468,13 @@ pub spec fn is_narrowed(entries: [LooseEntry], block: LooseBlock, from: Int, to:
           )
       }
     }
+}
+
+// Whether a block has just the rounds that another has in its runs `from..to`.
+spec fn has_rounds_of(kept: LooseBlock, whole: LooseBlock, from: Int, to: Int) -> Bool {
+  first = rounds_before(whole.runs, from)
+  beyond = rounds_before(whole.runs, to)
+  first <= beyond <= whole.rounds.size and kept.rounds == whole.rounds[first..beyond]
 }
 
 // Whether these are the same runs, with their rounds numbered from the round `first`.

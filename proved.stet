@@ -6,7 +6,8 @@ import ./loose_outline { line_count }
 import ./loose_rules { obeys_rules, same_lines }
 import ./outline { has_block, has_line, line_of, tiles }
 import ./refold {
-  Block, Entry, Limit, LooseBlock, LooseEntry, LooseOutline, Outline, fold, fold_loosely,
+  Block, BlockView, Entry, EntryView, Limit, LooseBlock, LooseEntry, LooseOutline, Outline, fold,
+  fold_loosely,
 }
 import ./rules { Limits, Repeat }
 
@@ -271,6 +272,25 @@ fn round_with(block: LooseBlock, position: Size) -> Size {
   }
 
   panic("no round has the position")
+}
+
+// A view opens to views of what its block opens to. views.stet claims that an outline starts with
+// views of its entries, and that a view gives each of its entry's facts.
+pub fn open_view(viewed: BlockView, block: LooseBlock, index: Size) -> List<EntryView> {
+  require index < viewed.round_count()
+  claim if viewed.is_view_of(block) and block.round(index) returns opened {
+    loose_outline.are_views_of(result, opened)
+  }
+
+  viewed.round(index)
+}
+
+pub fn read_views(folded: LooseOutline, viewed: BlockView, index: Size) {
+  claim terminates
+  claim never panics
+
+  _ = (folded.views(), viewed.runs(), viewed.low(), viewed.high(), viewed.body())
+  if index < viewed.round_count() { _ = viewed.round(index) }
 }
 
 pub data HasNoKey {}

@@ -62,6 +62,7 @@ spec fn is_narrowed_entry(
     :item(_) => entry is :item(at) and at == block.rounds[from][i]
     :block(inner) => entry is :block(kept)
       and is_renumbered(kept.runs, inner.runs[from..to], inner.runs[from].first_round)
+      and has_rounds_of(kept, inner, from, to)
       and is_narrowed(kept.body, inner, inner.runs[from].first_round, rounds_before(inner.runs, to))
   }
 }
