@@ -11,7 +11,7 @@ None.
 5. A block is never itself a repetition of something shorter. For a loose block, that means that its lines aren't a repetition of fewer lines with the same keys, counts and ranges.
 6. In exact folding, the repeat that saves the most lines is folded first, and nothing that could be folded is left over, inside a block or outside.
 7. Loose folding never gives more lines than exact folding, in all or in any part, and every count or range that it shows is true.
-8. If I give no margin, or a bar and a space, the text is exactly what it was before I could choose one, except that color codes no longer hide a leading bar from its backslash.
+8. If I give no margin, or a bar and a space, the text is exactly what it was before I could choose one, except that color codes don't hide a leading bar from its backslash.
 9. Whatever the margin, the text has the same number of lines, in the same order, with the same counts.
 10. I can render a million items, and open every round of them, in seconds. The time to render grows in proportion to the text, in every build. For a deep loose outline, the rounds have to be opened through its views.
 

@@ -12,7 +12,6 @@ pub fn without_colors(text: Str) -> Text {
 
   var visible = "", rest = text
   while rest.cut_text(opening) is (before, some(after)) {
-    invariant starts_alike(text, if visible.is_empty() { rest } else { visible })
     decreases rest.size
 
     visible.add(before)

@@ -150,21 +150,16 @@ fn shorter_parts(take loose: List<LooseEntry>, exact: [Entry]) -> List<LooseEntr
   var chosen = List<LooseEntry>(), part = List<LooseEntry>(), from = 0, to = 0
   for done, entry in take loose {
     invariant 0 <= from <= to <= exact.size
+
+    // The parts before `exact[from]` are settled, and the next one has no cut in it so far.
     invariant is_chosen(chosen, exact[..from], 0, position_of(exact, from))
     invariant is_open_part(part, exact, from, to, loose_position_of(old loose, done))
 
     end = entry.end()
-    spec reached = to
     part.push(entry)
-    while to < exact.size and exact[to].start() < end {
-      invariant reached <= to <= exact.size
-      invariant every j in reached..to { outline.start_of(exact[j]) < end }
-
-      to += 1
-    }
-
-    prove has_no_inner_cut(part, exact, from, to, end)
+    while to < exact.size and exact[to].start() < end { to += 1 }
     if exact[to - 1].end() != end { continue }
+
     rival = exact[from..to]
     if count_lines(part) >= count_exact_lines(rival) {
       part = loosened(rival, [0])

@@ -77,7 +77,6 @@ pub fn BlockView.runs(self) -> List<LoopRun> {
     if @is_view_of(block) { result == block.runs }
   }
 
-  proof runs_are_in_order(@whole)
   renumbered(@whole.runs[@from..@to], @first_round())
 }
 
@@ -111,7 +110,6 @@ pub fn BlockView.round_count(self) -> Size {
     if @is_view_of(block) { result == block.round_count() }
   }
 
-  proof runs_are_in_order(@whole)
   last = @whole.runs[@to - 1]
   last.first_round + last.count - @first_round()
 }

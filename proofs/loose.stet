@@ -63,27 +63,17 @@ spec fn has_same_lines(entries: [LooseEntry], exact: [Entry]) -> Bool {
   }
 }
 
-proof fn same_lines_add_up(entries: [LooseEntry], exact: [Entry], from: Int, to: Int) {
-  require has_same_lines(entries, exact), 0 <= from <= to <= exact.size
-  claim line_count(entries[from..to]) == exact_line_count(exact[from..to])
-  decreases to
-
-  if from < to { same_lines_add_up(entries, exact, from, to - 1) }
-}
-
 proof fn exact_part_is_chosen(part: [LooseEntry], exact: [Entry], start: Int, end: Int) {
   require has_same_lines(part, exact), outline.tiles(exact, start, end)
   claim is_chosen(part, exact, start, end)
 
   outline.tiles_are_in_order(exact, start, end)
-  same_lines_add_up(part, exact, 0, exact.size)
   prove every i: Int, j: Int, k: Int, l: Int {
     if i <= k and j <= l and is_cut(part, exact, i, j) and is_cut(part, exact, k, l) {
       line_count(part[i..k]) <= exact_line_count(exact[j..l])
     }
   } by {
     prove i == j and k == l
-    same_lines_add_up(part, exact, i, k)
   }
 }
 
@@ -94,11 +84,6 @@ proof fn loose_part_is_chosen(part: [LooseEntry], exact: [Entry], from: Int, to:
   claim is_chosen(part, exact[from..to], position_of(exact, from), end)
 
   outline.tiles_are_in_order(exact, 0, position_of(exact, exact.size))
-  prove every i: Int, j: Int {
-    if is_cut(part, exact[from..to], i, j) {
-      (i == 0 and j == 0) or (i == part.size and j == to - from)
-    }
-  }
 }
 
 proof fn parts_join(chosen: [LooseEntry], part: [LooseEntry], exact: [Entry], from: Int, to: Int) {
@@ -127,6 +112,7 @@ proof fn parts_join(chosen: [LooseEntry], part: [LooseEntry], exact: [Entry], fr
       line_count(both[i..k]) <= exact_line_count(exact[..to][j..l])
     }
   } by {
+    // The cuts are both in the earlier parts, both in the new one, or one in each.
     if k < n {
       prove both[i..k] == chosen[i..k] and exact[..to][j..l] == exact[..from][j..l]
     } else if i >= n {
@@ -134,7 +120,6 @@ proof fn parts_join(chosen: [LooseEntry], part: [LooseEntry], exact: [Entry], fr
         and exact[..to][j..l] == exact[from..to][j - from..l - from]
     } else {
       prove both[i..k] == chosen[i..n] + part[0..k - n]
-      prove exact[..to][j..l] == exact[..from][j..from] + exact[from..to][0..l - from]
       prove line_count(chosen[i..n]) <= exact_line_count(exact[..from][j..from])
       prove line_count(part[0..k - n]) <= exact_line_count(exact[from..to][0..l - from])
     }
