@@ -1,5 +1,5 @@
 #!/bin/sh
-# Runs javascript/render.stet as JavaScript, where reading a string that's still growing copies it.
+# Runs render.stet as JavaScript, where reading a string that's still growing copies it.
 set -eu
 
 if ! command -v node > /dev/null; then
@@ -9,7 +9,7 @@ fi
 
 built=$(mktemp -d)
 trap 'rm -r "$built"' EXIT
-stet build test/javascript/render.stet --js "$built" > "$built/report" 2>&1 || {
+stet build test/render.stet --js "$built" > "$built/report" 2>&1 || {
   cat "$built/report"
   exit 1
 }

@@ -1,4 +1,5 @@
-// Checks that the time to render grows in proportion to the text. javascript.sh runs it.
+// Checks that the time to render grows in proportion to the text. javascript.sh runs it again, as
+// JavaScript.
 
 import refold
 
