@@ -147,6 +147,20 @@ test "a part that's a tie takes the exact lines" {
 // Puts a word inside a loose block, where the exact outline can't take its place.
 fn in_loose_rounds(word: Str) -> Text { "x{word}wwwx{word}wx{word}ww" }
 
+test "exact lines aren't chosen inside a loose block, even if they're fewer" {
+  expect folded("abaabaaba") == "3(aba)"
+  expect folded(in_loose_rounds("abaabaaba")) == "3(x3(1-2(a)b)a1-3(w))"
+}
+
+test "an item counts as one line, so tall labels can make the loose text the longer one" {
+  items = "a a b a a a b c b c".replace("c", "c\nc\nc").split(' ').list()
+  expect folded("aabaaabcbc") == "2(2-3(a)b)cbc"
+  exact = fold(items, item => item, 20).render(at => items[at])
+  loose = fold_loosely(items, item => item, 20).render(at => items[at])
+  expect exact == "a\na\nb\n3 times:\n| a\n2 times:\n| b\n| c\n| c\n| c\n"
+  expect (exact.count("\n"), loose.count("\n")) == (10, 11)
+}
+
 test "a block whose lines repeat becomes a block of fewer lines" {
   word = in_loose_rounds("bcacababc".repeat(6) + "b")
   expect folded(word, 20, 3) == "3(x6(bcacababc)b1-3(w))"

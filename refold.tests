@@ -42,6 +42,12 @@ test folded {
   "abcdabab", 9, 0           => "abcd2(ab)"
 }
 
+test "the best repeat is folded even if it spoils better ones, so a larger limit can cost lines" {
+  word = "bbbaabaaaa"
+  expect (folded(word, 20), lines_in(fold_word(word, 20).entries)) == ("bb2(baa)aa", 8)
+  expect (folded(word, 2), lines_in(fold_word(word, 2).entries)) == ("3(b)aab4(a)", 7)
+}
+
 test "an important item is never in a block" {
   expect folded("AAAA") == "AAAA"
   expect folded("AbAbAb") == "AbAbAb"

@@ -39,6 +39,27 @@ test "each line of a label gets the margin" {
   expect rendered(each(Folding.all), [x, x, x, "y"], "\t") == "3 times:\n\tretry\n\tno answer\ny\n"
 }
 
+test "a label is split at line feeds alone, and only its last one is dropped" {
+  items = List<Str>.filled(3, "one\r\ntwo\n\n") + List<Str>.filled(3, "10%\r20%")
+  expected = "3 times:\n| one\r\n| two\n| \n3 times:\n| 10%\r20%\n"
+  expect fold(items, item => item, 20).render(at => items[at]) == expected
+  expect fold_loosely(items, item => item, 20).render(at => items[at]) == expected
+}
+
+test "a label is asked for once for each item that's shown, in order" {
+  items = words("x c w w w t c w w w t y")
+  var asked = List<Size>()
+  _ = fold(items, item => item, 20).render(at => noted(edit asked, at))
+  expect replace(edit asked, []) == [0, 1, 2, 5, 11]
+  _ = fold_loosely(items, item => item, 20).render(at => noted(edit asked, at))
+  expect asked == [0, 1, 2, 5, 11]
+}
+
+fn noted(edit asked: List<Size>, at: Size) -> Text {
+  asked.push(at)
+  "{at}"
+}
+
 test "the margin is a bar and a space unless one is given" {
   items = words(retries)
   expected = "start\n2 times:\n| connect\n| 3 times:\n| | wait\ndone\n"
@@ -97,6 +118,11 @@ test "a margin may look like an escape or a count" {
   expect rendered(folding, words("a a a b c b c"), "2") == "3 times:\n2a\n\\2 times:\n2b\n2c\n"
 }
 
+test "a range that begins with the margin is escaped inside a block too" {
+  expect rendered(:loose, words("c a a a w w w t c a a a w t"), "1")
+    == "2 times:\n1c\n13 times:\n11a\n1\\1 to 3 times:\n11w\n1t\n"
+}
+
 test "blank lines don't let an indented line join the fold above them" {
   folding = each(Folding.all)
   items = words("retry retry retry") + ["", "  ", "    ERROR disk full", "    at main"]
@@ -120,6 +146,16 @@ const red = "\u{1b}[31m"
 fn after_retries(labels: [Str], margin: Str) -> Text {
   text = rendered(each(Folding.all), words("retry retry retry") + labels, margin)
   text.strip_prefix("3 times:\n{margin}retry\n") else panic("the block is missing")
+}
+
+test "text that only resembles a margin or a count isn't escaped" {
+  expect after_retries(["\tERROR disk full"], "    ") == "\tERROR disk full\n"
+  expect rendered(each(Folding.all), ["start", "    3 times:", "        b"], "    ")
+    == "start\n    3 times:\n        b\n"
+}
+
+test "an escaped line can look like a label that begins with a backslash" {
+  expect after_retries([each("    b", "\\    b")], "    ") == "\\    b\n"
 }
 
 test "a bar behind a color code gets its backslash" {
