@@ -3,7 +3,7 @@
 
 part views, proofs/loose_outline, proofs/views
 
-import ./outline { Margin, add_label, add_line, default_margin, is_margin }
+import ./rendering { Writer, default_margin, is_margin }
 
 // A single item, by the first position that its line stands for, or a counted block.
 pub type LooseEntry = item(Size) | block(LooseBlock)
@@ -313,28 +313,19 @@ fn positions_in(entries: [LooseEntry], rounds: [Cuts], position: Size) -> List<S
 pub fn LooseOutline.render(self, label: fn(Size) -> Text, margin: Str = default_margin) -> Text {
   require is_margin(margin)
 
-  var text = ""
-  add_lines(edit text, @entries, "", Margin.new(margin), label)
-  text
+  var writer = Writer.new(margin)
+  write_entries(edit writer, @entries, label)
+  writer.into_text()
 }
 
-fn add_lines(
-  edit text: Text,
-  entries: [LooseEntry],
-  indent: Str,
-  margin: Margin,
-  label: fn(Size) -> Text,
-) {
-  var follows_fold = false
+fn write_entries(edit writer: Writer, entries: [LooseEntry], label: fn(Size) -> Text) {
   for entry in entries {
     match entry {
-      :item(at) => add_label(edit text, label(at), indent, margin, edit follows_fold)
+      :item(at) => writer.add_label(label(at))
       :block(block) => {
-        range = if block.low < block.high { "{block.low} to " } else { "" }
-        line = "{range}{block.high} times:"
-        add_line(edit text, line, line, indent, margin, follows_fold)
-        add_lines(edit text, block.body, indent + margin.text, margin, label)
-        follows_fold = true
+        writer.open_block(block.low, block.high)
+        write_entries(edit writer, block.body, label)
+        writer.close_block()
       }
     }
   }

@@ -3,7 +3,7 @@
 part proofs/outline
 
 import ./choice { choose_repeats, could_fold, is_settled, prevails }
-import ./colors { may_have_colors, starts_alike, without_colors }
+import ./rendering { Writer, default_margin, is_margin }
 import ./rules { Limits, Repeat, has_period, is_foldable, may_fold }
 
 // A single item, by its position, or a counted block.
@@ -276,16 +276,6 @@ fn in_every_repetition(block: Block, in_first: [Size]) -> List<Size> {
   positions
 }
 
-pub const default_margin = "| "
-
-pub fn is_margin(text: Str) -> Bool { not text.is_empty() and not text.has('\n') }
-
-// A margin as it's written, and as a terminal shows it.
-pub type Margin { pub readonly text: Str, visible: Text }
-  claim starts_alike(@text, @visible)
-
-pub fn Margin.new(text: Str) -> Margin { Margin { text, visible: without_colors(text) } }
-
 // Returns the outline as text, with a line for each item and each block's count. `label` gives the
 // text of the item at a position. A label of several lines has each of them indented, and a line
 // that begins with a bar gets a backslash, so that it isn't taken for a part of the block above it.
@@ -296,108 +286,28 @@ pub fn Margin.new(text: Str) -> Margin { Margin { text, visible: without_colors(
 pub fn Outline.render(self, label: fn(Size) -> Text, margin: Str = default_margin) -> Text {
   require is_margin(margin)
 
-  var text = ""
-  add_lines(edit text, @entries, "", Margin.new(margin), label)
-  text
+  var writer = Writer.new(margin)
+  write_entries(edit writer, @entries, label)
+  writer.into_text()
 }
 
-fn add_lines(
-  edit text: Text,
-  entries: [Entry],
-  indent: Str,
-  margin: Margin,
-  label: fn(Size) -> Text,
-) {
+fn write_entries(edit writer: Writer, entries: [Entry], label: fn(Size) -> Text) {
   proved require is_tiled(entries)
   claim terminates
   decreases max_nesting(entries)
 
-  var follows_fold = false
   for entry in entries {
     match entry {
-      :item(at) => add_label(edit text, label(at), indent, margin, edit follows_fold)
+      :item(at) => writer.add_label(label(at))
       :block(block) => {
-        line = "{block.count} times:"
-        add_line(edit text, line, line, indent, margin, follows_fold)
+        writer.open_block(block.count, block.count)
         proof body_nests_less(entries, block)
-        add_lines(edit text, block.body, indent + margin.text, margin, label)
-        follows_fold = true
+        write_entries(edit writer, block.body, label)
+        writer.close_block()
       }
     }
   }
 }
-
-// Adds an item's label, with the margins of the blocks around it before each of its lines.
-// `follows_fold` says whether the line above ends a block, or would pass for the count of one. It
-// passes over blank lines, unless they're escaped.
-pub inline fn add_label(
-  edit text: Text,
-  label: Str,
-  indent: Str,
-  margin: Margin,
-  edit follows_fold: Bool,
-) {
-  for line in label.trim_suffix("\n").split('\n') {
-    visible: Str = if may_have_colors(line) { without_colors(line) } else { line }
-    if needs_backslash(visible) {
-      add_line(edit text, "\\{line}", "\\{visible}", indent, margin, follows_fold)
-    } else {
-      add_line(edit text, line, visible, indent, margin, follows_fold)
-    }
-
-    follows_fold = looks_like_count(visible)
-      or (follows_fold and is_blank(visible) and not margin.begins(line, visible))
-  }
-}
-
-// `visible` is the line without its color codes. Nothing may read `text` while it grows, since in
-// JavaScript that copies all of it.
-pub inline fn add_line(
-  edit text: Text,
-  line: Str,
-  visible: Str,
-  indent: Str,
-  margin: Margin,
-  follows_fold: Bool,
-) {
-  escape = if follows_fold { margin_escape(line, visible, margin) } else { "" }
-  text.add("{indent}{escape}{line}\n")
-}
-
-// Returns what has to go before a line, so that it doesn't seem to have one more margin.
-inline fn margin_escape(line: Str, visible: Str, margin: Margin) -> Str {
-  claim margin.text.is_empty() or not margin.text.bytes.is_prefix_of(result.bytes + line.bytes)
-  claim margin.visible.is_empty()
-    or not margin.visible.bytes.is_prefix_of(result.bytes + visible.bytes)
-  claim result.is_empty()
-    or line.starts_with(margin.text)
-    or (not margin.visible.is_empty() and visible.starts_with(margin.visible))
-
-  if not margin.begins(line, visible) { return "" }
-  if margin.visible.starts_with("\\") { " " } else { "\\" }
-}
-
-// Whether a line begins with the margin, either exactly or on a terminal.
-inline fn Margin.begins(self, line: Str, visible: Str) -> Bool {
-  line.starts_with(@text) or (not @visible.is_empty() and visible.starts_with(@visible))
-}
-
-const blanks = ascii_set(" \t\r")
-
-fn is_blank(line: Str) -> Bool { line.skip(0, blanks) == line.size }
-
-// A real count line can be behind a backslash too, if the margin begins with a digit.
-inline fn looks_like_count(line: Str) -> Bool {
-  line.strip_suffix(" times:") is some(counts) and is_count_or_range(counts.trim_prefix("\\"))
-}
-
-fn is_count_or_range(text: Str) -> Bool {
-  (low, high) = text.cut_text(" to ")
-  low.to_u64() is not none and (high else low).to_u64() is not none
-}
-
-// A bar that's already behind backslashes gets one more, so that no two lines come out the same.
-fn needs_backslash(line: Str) -> Bool { line.get(line.skip(0, "\\")) == '|' }
 
 // The claims above are written in terms of these definitions.
 
