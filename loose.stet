@@ -3,10 +3,11 @@
 part proofs/loose
 
 import ./loose_outline {
-  LooseEntry, LooseOutline, PlannedRun, block_from, check_tiling, line_count, outline_from, plan_of,
+  LooseEntry, LooseOutline, PlannedRun, block_from, check_tiling, count_loose_lines, outline_from,
+  plan_of, spec_loose_lines,
 }
-import ./loose_rules { copies_in, count_lines, is_sound, keeps_ids, obeys_rules }
-import ./outline { Entry, outline_of }
+import ./loose_rules { copies_in, is_sound, keeps_ids, obeys_rules }
+import ./outline { Entry, count_exact_lines, outline_of, spec_exact_lines }
 import ./rounds { match_rounds }
 import ./rules { Limit, Limits }
 
@@ -14,7 +15,7 @@ import ./rules { Limit, Limits }
 pub fn loose_outline_of(ids: [Size], limits: Limits) -> LooseOutline {
   claim result.size == ids.size and keeps_ids(result, ids)
   claim obeys_rules(result.entries, ids, limits.min_count)
-  claim line_count(result.entries) <= exact_line_count(outline_of(ids, limits).entries)
+  claim spec_loose_lines(result.entries) <= spec_exact_lines(outline_of(ids, limits).entries)
   claim is_nowhere_longer(result.entries, outline_of(ids, limits).entries)
 
   var entries = List<LooseEntry>()
@@ -143,7 +144,7 @@ fn merged(copies: [[LooseEntry]]) -> List<LooseEntry> {
 fn shorter_parts(take loose: List<LooseEntry>, exact: [Entry]) -> List<LooseEntry> {
   spec size = position_of(exact, exact.size)
   proved require loose_outline.tiles(loose, 0, size) and outline.tiles(exact, 0, size)
-  claim line_count(result) <= exact_line_count(exact) and is_nowhere_longer(result, exact)
+  claim spec_loose_lines(result) <= spec_exact_lines(exact) and is_nowhere_longer(result, exact)
 
   proof loose_outline.tiles_stay_inside(loose, 0, size)
   proof outline.tiles_are_in_order(exact, 0, size)
@@ -161,7 +162,7 @@ fn shorter_parts(take loose: List<LooseEntry>, exact: [Entry]) -> List<LooseEntr
     if exact[to - 1].end() != end { continue }
 
     rival = exact[from..to]
-    if count_lines(part) >= count_exact_lines(rival) {
+    if count_loose_lines(part) >= count_exact_lines(rival) {
       part = loosened(rival, [0])
       proof exact_part_is_chosen(part, rival, position_of(exact, from), end)
     } else {
@@ -178,7 +179,7 @@ fn shorter_parts(take loose: List<LooseEntry>, exact: [Entry]) -> List<LooseEntr
 
 // Returns exact entries as loose ones. They're repeated at each of these distances, from 0 up.
 fn loosened(exact: [Entry], distances: [Size]) -> List<LooseEntry> {
-  claim line_count(result) == exact_line_count(exact)
+  claim spec_loose_lines(result) == spec_exact_lines(exact)
   claim if distances.get(0) == 0 { has_same_lines(result, exact) }
 
   var entries = List<LooseEntry>()
@@ -197,21 +198,11 @@ fn loosened(exact: [Entry], distances: [Size]) -> List<LooseEntry> {
   entries
 }
 
-fn count_exact_lines(entries: [Entry]) -> Int {
-  claim result == exact_line_count(entries)
-
-  entries.sum(entry => if entry is :block(block) { 1 + count_exact_lines(block.body) } else { 1 })
-}
-
-pub spec fn exact_line_count(entries: [Entry]) -> Int {
-  entries.sum(entry => if entry is :block(block) { 1 + exact_line_count(block.body) } else { 1 })
-}
-
 // Whether the entries have no more lines than the exact ones, between any two cuts.
 pub spec fn is_nowhere_longer(entries: [LooseEntry], exact: [Entry]) -> Bool {
   every i: Int, j: Int, k: Int, l: Int {
     if i <= k and j <= l and is_cut(entries, exact, i, j) and is_cut(entries, exact, k, l) {
-      line_count(entries[i..k]) <= exact_line_count(exact[j..l])
+      spec_loose_lines(entries[i..k]) <= spec_exact_lines(exact[j..l])
     }
   }
 }

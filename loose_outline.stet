@@ -309,6 +309,12 @@ fn positions_in(entries: [LooseEntry], rounds: [Cuts], position: Size) -> List<S
   positions
 }
 
+pub fn count_loose_lines(entries: [LooseEntry]) -> Int {
+  claim result == spec_loose_lines(entries)
+
+  entries.sum(entry => if entry is :block(block) { 1 + count_loose_lines(block.body) } else { 1 })
+}
+
 // Returns the outline as text, as `Outline.render` does. A count that varies is written as a range.
 pub fn LooseOutline.render(self, label: fn(Size) -> Text, margin: Str = default_margin) -> Text {
   require is_margin(margin)
@@ -479,8 +485,8 @@ spec fn is_renumbered(these: [LoopRun], runs: [LoopRun], first: Int) -> Bool {
 }
 
 // An item takes one line, and a block takes one for its count plus those of its body.
-pub spec fn line_count(entries: [LooseEntry]) -> Int {
+pub spec fn spec_loose_lines(entries: [LooseEntry]) -> Int {
   claim result >= entries.size
 
-  entries.sum(entry => if entry is :block(block) { 1 + line_count(block.body) } else { 1 })
+  entries.sum(entry => if entry is :block(block) { 1 + spec_loose_lines(block.body) } else { 1 })
 }

@@ -1,6 +1,6 @@
 // What a loose outline must be like. Each one has to pass `is_sound` before it's returned.
 
-import ./loose_outline { LooseBlock, LooseEntry, LooseOutline, line_count }
+import ./loose_outline { LooseBlock, LooseEntry, LooseOutline, count_loose_lines, spec_loose_lines }
 import ./rules { Limit }
 
 pub fn is_sound(folded: LooseOutline, ids: [Size], min_count: Limit) -> Bool {
@@ -33,7 +33,7 @@ fn are_worth_folding(entries: [LooseEntry], ids: [Size], min_count: Limit) -> Bo
   for entry in entries {
     :block(block) = entry else continue
     if block.round_count() < max(min_count, 2)
-        or 1 + count_lines(block.body) >= block.runs.sum(run => run.end - run.start)
+        or 1 + count_loose_lines(block.body) >= block.runs.sum(run => run.end - run.start)
         or copies_in(block.body, ids) > 1
         or not are_worth_folding(block.body, ids, min_count) {
       return false
@@ -41,12 +41,6 @@ fn are_worth_folding(entries: [LooseEntry], ids: [Size], min_count: Limit) -> Bo
   }
 
   true
-}
-
-pub fn count_lines(entries: [LooseEntry]) -> Int {
-  claim result == line_count(entries)
-
-  entries.sum(entry => if entry is :block(block) { 1 + count_lines(block.body) } else { 1 })
 }
 
 // Returns the most copies of the same lines that a body can be split into.
@@ -103,7 +97,7 @@ pub spec fn obeys_rules(entries: [LooseEntry], ids: [Size], min_count: Int) -> B
 
 pub spec fn may_fold(block: LooseBlock, ids: [Size], min_count: Int) -> Bool {
   block.round_count() >= max(min_count, 2)
-    and 1 + line_count(block.body) < block.runs.sum(run => run.end - run.start)
+    and 1 + spec_loose_lines(block.body) < block.runs.sum(run => run.end - run.start)
     and not is_repetition(block.body, ids)
 }
 

@@ -276,6 +276,12 @@ fn in_every_repetition(block: Block, in_first: [Size]) -> List<Size> {
   positions
 }
 
+pub fn count_exact_lines(entries: [Entry]) -> Int {
+  claim result == spec_exact_lines(entries)
+
+  entries.sum(entry => if entry is :block(block) { 1 + count_exact_lines(block.body) } else { 1 })
+}
+
 // Returns the outline as text, with a line for each item and each block's count. `label` gives the
 // text of the item at a position. A label of several lines has each of them indented, and a line
 // that begins with a bar gets a backslash, so that it isn't taken for a part of the block above it.
@@ -432,4 +438,9 @@ pub spec fn has_block(entries: [Entry], wanted: Block) -> Bool {
   any entry in entries {
     entry is :block(block) and (block == wanted or has_block(block.body, wanted))
   }
+}
+
+// An item takes one line, and a block takes one for its count plus those of its body.
+pub spec fn spec_exact_lines(entries: [Entry]) -> Int {
+  entries.sum(entry => if entry is :block(block) { 1 + spec_exact_lines(block.body) } else { 1 })
 }

@@ -2,7 +2,7 @@
 
 part proofs/proved
 
-import ./loose_outline { line_count }
+import ./loose_outline { spec_loose_lines }
 import ./loose_rules { obeys_rules, same_lines }
 import ./outline { has_block, has_line, line_of, tiles }
 import ./refold {
@@ -244,7 +244,7 @@ pub fn open_loose_down_to(folded: LooseOutline, position: Size) -> LooseEntry {
   spec var end = folded.size
   loop {
     invariant loose_outline.tiles(entries, start, end) and start <= position < end
-    decreases line_count(entries)
+    decreases spec_loose_lines(entries)
 
     proof loose_outline.tiles_hold(entries, start, end, position)
     holder = entries.find_where(entry => entry.start() <= position < entry.end())
@@ -368,7 +368,7 @@ spec fn are_worth_having(entries: [LooseEntry], items: [Item], min_count: Int) -
   every entry in entries {
     if entry is :block(block) {
       block.round_count() >= max(min_count, 2)
-        and 1 + line_count(block.body) < block.runs.sum(run => run.end - run.start)
+        and 1 + spec_loose_lines(block.body) < block.runs.sum(run => run.end - run.start)
         and (every unit in 1..block.body.size {
           block.body.size % unit != 0
             or not read_alike(block.body[..block.body.size - unit], block.body[unit..], items)

@@ -51,7 +51,7 @@ pub fn fold_loosely<T, K: Key + Copy, E>(
   is_important: fn(T) -> Bool = is_never_important,
 ) -> LooseOutline fails E {
   claim if succeeds and fold(items, key, max_block, min_count, is_important) returns exact {
-    loose_outline.line_count(result.entries) <= loose.exact_line_count(exact.entries)
+    loose_outline.spec_loose_lines(result.entries) <= outline.spec_exact_lines(exact.entries)
       and loose.is_nowhere_longer(result.entries, exact.entries)
   }
 

@@ -24,7 +24,7 @@ spec fn lie_in(entries: [LooseEntry], exact: [Entry], start: Int, end: Int) -> B
 // Whether some entries will do in place of the exact ones for `start..end`.
 spec fn is_chosen(entries: [LooseEntry], exact: [Entry], start: Int, end: Int) -> Bool {
   lie_in(entries, exact, start, end)
-    and line_count(entries) <= exact_line_count(exact)
+    and spec_loose_lines(entries) <= spec_exact_lines(exact)
     and is_nowhere_longer(entries, exact)
 }
 
@@ -58,7 +58,7 @@ spec fn has_same_lines(entries: [LooseEntry], exact: [Entry]) -> Bool {
     loose_outline.start_of(entries[i]) == outline.start_of(entry) and match entry {
       :item(_) => entries[i] is :item(_)
       :block(block) =>
-        entries[i] is :block(other) and line_count(other.body) == exact_line_count(block.body)
+        entries[i] is :block(other) and spec_loose_lines(other.body) == spec_exact_lines(block.body)
     }
   }
 }
@@ -70,7 +70,7 @@ proof fn exact_part_is_chosen(part: [LooseEntry], exact: [Entry], start: Int, en
   outline.tiles_are_in_order(exact, start, end)
   prove every i: Int, j: Int, k: Int, l: Int {
     if i <= k and j <= l and is_cut(part, exact, i, j) and is_cut(part, exact, k, l) {
-      line_count(part[i..k]) <= exact_line_count(exact[j..l])
+      spec_loose_lines(part[i..k]) <= spec_exact_lines(exact[j..l])
     }
   } by {
     prove i == j and k == l
@@ -80,7 +80,7 @@ proof fn exact_part_is_chosen(part: [LooseEntry], exact: [Entry], start: Int, en
 proof fn loose_part_is_chosen(part: [LooseEntry], exact: [Entry], from: Int, to: Int, end: Int) {
   require outline.tiles(exact, 0, position_of(exact, exact.size))
   require has_no_inner_cut(part, exact, from, to, end)
-  require line_count(part) <= exact_line_count(exact[from..to])
+  require spec_loose_lines(part) <= spec_exact_lines(exact[from..to])
   claim is_chosen(part, exact[from..to], position_of(exact, from), end)
 
   outline.tiles_are_in_order(exact, 0, position_of(exact, exact.size))
@@ -109,7 +109,7 @@ proof fn parts_join(chosen: [LooseEntry], part: [LooseEntry], exact: [Entry], fr
   prove is_cut(chosen, exact[..from], n, from) and is_cut(part, exact[from..to], 0, 0)
   prove every i: Int, j: Int, k: Int, l: Int {
     if i <= k and j <= l and is_cut(both, exact[..to], i, j) and is_cut(both, exact[..to], k, l) {
-      line_count(both[i..k]) <= exact_line_count(exact[..to][j..l])
+      spec_loose_lines(both[i..k]) <= spec_exact_lines(exact[..to][j..l])
     }
   } by {
     // The cuts are both in the earlier parts, both in the new one, or one in each.
@@ -120,8 +120,8 @@ proof fn parts_join(chosen: [LooseEntry], part: [LooseEntry], exact: [Entry], fr
         and exact[..to][j..l] == exact[from..to][j - from..l - from]
     } else {
       prove both[i..k] == chosen[i..n] + part[0..k - n]
-      prove line_count(chosen[i..n]) <= exact_line_count(exact[..from][j..from])
-      prove line_count(part[0..k - n]) <= exact_line_count(exact[from..to][0..l - from])
+      prove spec_loose_lines(chosen[i..n]) <= spec_exact_lines(exact[..from][j..from])
+      prove spec_loose_lines(part[0..k - n]) <= spec_exact_lines(exact[from..to][0..l - from])
     }
   }
 }

@@ -268,11 +268,11 @@ internal proof fn LooseBlock.rounds_cover(self, position: Int) {
 
 pub proof fn narrowing_keeps_lines(entries: [LooseEntry], block: LooseBlock, from: Int, to: Int) {
   require is_narrowed(entries, block, from, to)
-  claim line_count(entries) == line_count(block.body)
+  claim spec_loose_lines(entries) == spec_loose_lines(block.body)
 
   prove every i, entry in block.body {
     if entry is :block(inner) and entries[i] is :block(kept) {
-      line_count(kept.body) == line_count(inner.body)
+      spec_loose_lines(kept.body) == spec_loose_lines(inner.body)
     }
   } by {
     if entry is :block(one) and entries[i] is :block(other) {
@@ -288,7 +288,9 @@ pub proof fn narrowing_keeps_lines(entries: [LooseEntry], block: LooseBlock, fro
 
 pub proof fn body_has_fewer_lines(entries: [LooseEntry], index: Int) {
   require 0 <= index < entries.size
-  claim if entries[index] is :block(block) { line_count(block.body) < line_count(entries) }
+  claim if entries[index] is :block(block) {
+    spec_loose_lines(block.body) < spec_loose_lines(entries)
+  }
 }
 
 // In two or more rounds, no line stands for just one position.
