@@ -5,6 +5,7 @@ pub module
 
 import ./loose
 import ./loose_outline
+import ./loose_parts
 import ./outline
 import ./rules { Limits }
 
@@ -52,7 +53,7 @@ pub fn fold_loosely<T, K: Key + Copy, E>(
 ) -> LooseOutline fails E {
   claim if succeeds and fold(items, key, max_block, min_count, is_important) returns exact {
     loose_outline.spec_loose_lines(result.entries) <= outline.spec_exact_lines(exact.entries)
-      and loose.is_nowhere_longer(result.entries, exact.entries)
+      and loose_parts.is_nowhere_longer(result.entries, exact.entries)
   }
 
   loose.loose_outline_of(ids_of(items, key, is_important), Limits { max_block, min_count })

@@ -1,6 +1,6 @@
-// The lemmas that loose.stet's claims need.
+// The lemmas that loose_parts.stet's claims need.
 
-part of loose
+part of loose_parts
 
 // The position that the first `count` entries reach.
 spec fn position_of(exact: [Entry], count: Int) -> Int {
