@@ -3,7 +3,7 @@ import sim
 import tasks
 import ./loose_model { Line, plain_loose_outline }
 import ./model { is_repetition }
-import ./refold { EntryView, LooseBlock, fold, fold_loosely }
+import ./refold { EntryView, Limit, LooseBlock, LooseEntry, fold, fold_loosely }
 import ./samples { Steps, all_words, grown_word, looping_word }
 
 // Each letter is an item. A capital is important, and has the same key as its small letter.

@@ -1,4 +1,5 @@
-// Finds the loops for loose folding, by matching rounds of each length in turn, shortest first.
+// Steps 1 and 2 of loose folding: finds the loops, by matching rounds of each length in turn,
+// shortest first.
 
 import ./rules { Limit }
 
