@@ -19,6 +19,8 @@ pub fn loose_outline_of(ids: [Size], limits: Limits) -> LooseOutline {
   claim is_nowhere_longer(result.entries, outline_of(ids, limits).entries)
 
   entries = entries_of_loops(ids, match_rounds(ids, limits.max_block), limits.min_count)
+
+  // Step 5's proof needs entries that cover the list, and nothing is proved of steps 1 to 4.
   check_tiling(entries, ids.size)
   folded = outline_from(shorter_parts(entries, outline_of(ids, limits).entries), ids.size)
   if not is_sound(folded, ids, limits.min_count) { panic("loose folding broke one of its rules") }

@@ -50,7 +50,8 @@ pub fn plan_of(run: LoopRun) -> PlannedRun { PlannedRun { start: run.start, coun
 pub fn outline_from(take entries: List<LooseEntry>, size: Size) -> LooseOutline {
   claim result.entries == old entries and result.size == size
 
-  cuts = cuts_of_whole(entries, size)
+  cuts = cuts_of(entries, 0, 0)
+  if cuts[entries.size] != size or not has_runs(entries, 1) { panic("the entries don't fit") }
   LooseOutline { size, entries, rounds: [cuts] }
 }
 
@@ -58,13 +59,13 @@ pub fn outline_from(take entries: List<LooseEntry>, size: Size) -> LooseOutline 
 pub fn check_tiling(entries: [LooseEntry], size: Size) {
   claim tiles(entries, 0, size)
 
-  _ = cuts_of_whole(entries, size)
-}
+  var next: Size = 0
+  for entry in entries {
+    if entry.start() != next { panic("an entry is out of place") }
+    next = entry.end()
+  }
 
-fn cuts_of_whole(entries: [LooseEntry], size: Size) -> Cuts {
-  cuts = cuts_of(entries, 0, 0)
-  if cuts[entries.size] != size or not has_runs(entries, 1) { panic("the entries don't fit") }
-  cuts
+  if next != size or not has_runs(entries, 1) { panic("the entries don't fit") }
 }
 
 // Panics unless the runs are in order, and each inner block has a run in its place in each round.

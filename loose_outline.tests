@@ -51,6 +51,20 @@ test "runs that don't fit their rounds are refused" {
   ) fails tasks.StopReport { reason: :panic, .. }
 }
 
+test "entries that don't cover the list are refused" {
+  sim.allow_panics(1)
+  entries: List<LooseEntry> = each(
+    [:item(0), :item(1)],                     // They stop short.
+    [:item(0), :item(2)],                     // There's a gap.
+    [loop_of([(0, 3), (3, 1)], [:item(0)])],  // An outermost loop runs twice.
+  )
+
+  expect tasks.isolated(() => check_tiling(entries, 3)) fails tasks.StopReport {
+    reason: :panic,
+    ..,
+  }
+}
+
 test "an outline expands to the first item of each line" {
   expect sample().expand() == [0, 1, 2, 2, 2, 5, 1, 2, 5, 1, 2, 2, 5, 13]
   expect outline_from([], 0).expand() == []
