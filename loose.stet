@@ -4,10 +4,10 @@
 // - Step 5 takes the exact lines wherever those are no longer (loose_parts.stet).
 
 import ./loose_blocks { entries_of_loops }
-import ./loose_outline { LooseOutline, check_tiling, outline_from, spec_loose_lines }
+import ./loose_outline { LooseOutline, check_tiling, outline_from }
 import ./loose_parts { is_nowhere_longer, shorter_parts }
 import ./loose_rules { is_sound, keeps_ids, obeys_rules }
-import ./outline { outline_of, spec_exact_lines }
+import ./outline { outline_of }
 import ./rounds { match_rounds }
 import ./rules { Limits }
 
@@ -15,7 +15,6 @@ import ./rules { Limits }
 pub fn loose_outline_of(ids: [Size], limits: Limits) -> LooseOutline {
   claim result.size == ids.size and keeps_ids(result, ids)
   claim obeys_rules(result.entries, ids, limits.min_count)
-  claim spec_loose_lines(result.entries) <= spec_exact_lines(outline_of(ids, limits).entries)
   claim is_nowhere_longer(result.entries, outline_of(ids, limits).entries)
 
   entries = entries_of_loops(ids, match_rounds(ids, limits.max_block), limits.min_count)

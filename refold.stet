@@ -54,6 +54,10 @@ pub fn fold_loosely<T, K: Key + Copy, E>(
   claim if succeeds and fold(items, key, max_block, min_count, is_important) returns exact {
     loose_outline.spec_loose_lines(result.entries) <= outline.spec_exact_lines(exact.entries)
       and loose_parts.is_nowhere_longer(result.entries, exact.entries)
+  } by {
+    if succeeds and fold(items, key, max_block, min_count, is_important) returns exact {
+      loose_parts.whole_is_no_longer(result, exact)
+    }
   }
 
   loose.loose_outline_of(ids_of(items, key, is_important), Limits { max_block, min_count })

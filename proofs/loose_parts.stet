@@ -23,9 +23,7 @@ spec fn lie_in(entries: [LooseEntry], exact: [Entry], start: Int, end: Int) -> B
 
 // Whether some entries will do in place of the exact ones for `start..end`.
 spec fn is_chosen(entries: [LooseEntry], exact: [Entry], start: Int, end: Int) -> Bool {
-  lie_in(entries, exact, start, end)
-    and spec_loose_lines(entries) <= spec_exact_lines(exact)
-    and is_nowhere_longer(entries, exact)
+  lie_in(entries, exact, start, end) and is_nowhere_longer(entries, exact)
 }
 
 // Whether a part and `exact[from..to]` start together, and at no other position up to `end`.
@@ -124,4 +122,16 @@ proof fn parts_join(chosen: [LooseEntry], part: [LooseEntry], exact: [Entry], fr
       prove spec_loose_lines(part[0..k - n]) <= spec_exact_lines(exact[from..to][0..l - from])
     }
   }
+}
+
+// Two outlines of the same list start together and end together.
+internal proof fn whole_is_no_longer(loose: loose_outline.LooseOutline, exact: outline.Outline) {
+  require loose.size == exact.size, is_nowhere_longer(loose.entries, exact.entries)
+  claim spec_loose_lines(loose.entries) <= spec_exact_lines(exact.entries)
+
+  loose.is_tiled()
+  loose_outline.tiles_stay_inside(loose.entries, 0, loose.size)
+  outline.tiles_are_in_order(exact.entries, 0, exact.size)
+  prove is_cut(loose.entries, exact.entries, 0, 0)
+  prove is_cut(loose.entries, exact.entries, loose.entries.size, exact.entries.size)
 }
