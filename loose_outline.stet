@@ -19,7 +19,7 @@ pub type LooseBlock {
   pub readonly low: Size,
   pub readonly high: Size,
   pub readonly body: List<LooseEntry>,
-  rounds: List<Cuts>,
+  rounds: List<Bounds>,
 }
   claim not @body.is_empty() and lays_out(@body, @rounds)
   claim groups(@runs, @rounds, @body.size) and @runs.size >= 1
@@ -30,13 +30,13 @@ pub type LooseBlock {
 pub type LooseOutline {
   pub readonly size: Size,
   pub readonly entries: List<LooseEntry>,
-  rounds: List<Cuts>,
+  rounds: List<Bounds>,
 }
   claim lays_out(@entries, @rounds) and @rounds.size == 1
   claim @rounds[0][0] == 0 and @rounds[0][@entries.size] == @size
 
 // Where each entry starts in one round, and then where the last one ends.
-type Cuts = List<Size>
+type Bounds = List<Size>
 
 LooseBlock is Equal
 LooseOutline is Equal
@@ -50,9 +50,9 @@ pub fn plan_of(run: LoopRun) -> PlannedRun { PlannedRun { start: run.start, coun
 pub fn outline_from(take entries: List<LooseEntry>, size: Size) -> LooseOutline {
   claim result.entries == old entries and result.size == size
 
-  cuts = cuts_of(entries, 0, 0)
-  if cuts[entries.size] != size or not has_runs(entries, 1) { panic("the entries don't fit") }
-  LooseOutline { size, entries, rounds: [cuts] }
+  bounds = bounds_of(entries, 0, 0)
+  if bounds[entries.size] != size or not has_runs(entries, 1) { panic("the entries don't fit") }
+  LooseOutline { size, entries, rounds: [bounds] }
 }
 
 // Panics unless the entries cover `0..size` in order.
@@ -73,7 +73,7 @@ pub fn block_from(planned: [PlannedRun], take body: List<LooseEntry>) -> LooseBl
   claim result.body == old body and result.runs[0].start == planned[0].start
 
   if body.is_empty() or planned.is_empty() { panic("a block is empty") }
-  var runs = List<LoopRun>(), rounds = List<Cuts>(), end: Size = 0
+  var runs = List<LoopRun>(), rounds = List<Bounds>(), end: Size = 0
   for done, run in planned {
     invariant runs.size == done and if done > 0 { runs[0].start == planned[0].start }
 
@@ -90,7 +90,7 @@ pub fn block_from(planned: [PlannedRun], take body: List<LooseEntry>) -> LooseBl
 fn with_range(
   take runs: List<LoopRun>,
   take body: List<LooseEntry>,
-  take rounds: List<Cuts>,
+  take rounds: List<Bounds>,
 ) -> LooseBlock {
   proved require not body.is_empty() and lays_out(body, rounds)
   proved require groups(runs, rounds, body.size) and runs.size >= 1
@@ -116,7 +116,7 @@ fn range_of(runs: [LoopRun]) -> (Size, Size) {
 }
 
 // Adds a run's rounds, back to back, and returns where they end.
-fn add_rounds(edit rounds: List<Cuts>, body: [LooseEntry], run: PlannedRun) -> Size {
+fn add_rounds(edit rounds: List<Bounds>, body: [LooseEntry], run: PlannedRun) -> Size {
   proved require not body.is_empty() and run.count >= 1 and fills_each(body, rounds)
   proved require if not rounds.is_empty() { rounds[rounds.size - 1][body.size] <= run.start }
   claim fills_each(body, rounds) and (old rounds).is_prefix_of(rounds)
@@ -131,33 +131,33 @@ fn add_rounds(edit rounds: List<Cuts>, body: [LooseEntry], run: PlannedRun) -> S
       are_back_to_back(rounds, body.size, old rounds.size, done, run.start, end)
     }
 
-    cuts = cuts_of(body, rounds.size, end)
-    end = cuts[body.size]
-    rounds.push(cuts)
+    bounds = bounds_of(body, rounds.size, end)
+    end = bounds[body.size]
+    rounds.push(bounds)
   }
 
   end
 }
 
-fn cuts_of(entries: [LooseEntry], round: Size, start: Size) -> Cuts {
+fn bounds_of(entries: [LooseEntry], round: Size, start: Size) -> Bounds {
   claim fills(entries, result, round) and result[0] == start
   claim entries.is_empty() or start < result[entries.size]
 
-  var cuts = List.filled(entries.size + 1, start)
+  var bounds = List.filled(entries.size + 1, start)
   for i, entry in entries {
     match entry {
       :item(at) => {
-        if round == 0 and at != cuts[i] { panic("an item is out of place") }
-        cuts[i + 1] = cuts[i] + 1
+        if round == 0 and at != bounds[i] { panic("an item is out of place") }
+        bounds[i + 1] = bounds[i] + 1
       }
       :block(block) => {
-        if block.runs[round].start != cuts[i] { panic("a run is out of place") }
-        cuts[i + 1] = block.runs[round].end
+        if block.runs[round].start != bounds[i] { panic("a run is out of place") }
+        bounds[i + 1] = block.runs[round].end
       }
     }
   }
 
-  cuts
+  bounds
 }
 
 fn has_runs(entries: [LooseEntry], count: Size) -> Bool {
@@ -248,7 +248,7 @@ pub fn LooseOutline.expand(self) -> List<Size> {
   shown
 }
 
-fn add_expansion(edit shown: List<Size>, entries: [LooseEntry], rounds: [Cuts], round: Size) {
+fn add_expansion(edit shown: List<Size>, entries: [LooseEntry], rounds: [Bounds], round: Size) {
   proved require lays_out(entries, rounds) and round < rounds.size
   proved require shown.size == rounds[round][0]
   claim shown.size == rounds[round][entries.size] and (old shown).is_prefix_of(shown)
@@ -287,18 +287,18 @@ pub fn LooseOutline.positions_of(self, position: Size) -> List<Size> {
   positions_in(@entries, @rounds, position)
 }
 
-fn positions_in(entries: [LooseEntry], rounds: [Cuts], position: Size) -> List<Size> {
+fn positions_in(entries: [LooseEntry], rounds: [Bounds], position: Size) -> List<Size> {
   proved require lays_out(entries, rounds) and is_in_rounds(rounds, entries.size, position)
   claim every i in 1..result.size { result[i - 1] < result[i] }
   claim result.size >= rounds.size and shows(entries, rounds, result[0], position)
   claim every at: Size { result.has(at) == shows(entries, rounds, result[0], at) }
 
-  proof cuts_are_in_order(entries, rounds)
-  round = rounds.partition_point(cuts => cuts[entries.size] <= position)
-  holder = rounds[round].partition_point(cut => cut <= position) - 1
+  proof bounds_are_in_order(entries, rounds)
+  round = rounds.partition_point(bounds => bounds[entries.size] <= position)
+  holder = rounds[round].partition_point(bound => bound <= position) - 1
   prove 0 <= holder < entries.size and rounds[round][holder] <= position < rounds[round][holder + 1]
   positions = match entries[holder] {
-    :item(_) => rounds.map(cuts => cuts[holder])
+    :item(_) => rounds.map(bounds => bounds[holder])
     :block(block) => {
       proof run_holds(block, round, position)
       proof runs_are_in_order(block)
@@ -351,19 +351,19 @@ spec fn covers(entry: LooseEntry, round: Int, start: Int, end: Int) -> Bool {
 }
 
 // Whether the entries cover a round in order, with no gap and no overlap.
-spec fn fills(entries: [LooseEntry], cuts: [Size], round: Int) -> Bool {
-  cuts.size == entries.size + 1
-    and every i in 0..entries.size { covers(entries[i], round, cuts[i], cuts[i + 1]) }
+spec fn fills(entries: [LooseEntry], bounds: [Size], round: Int) -> Bool {
+  bounds.size == entries.size + 1
+    and every i in 0..entries.size { covers(entries[i], round, bounds[i], bounds[i + 1]) }
 }
 
 // Whether they do so in each round, and the rounds are in order.
-spec fn fills_each(entries: [LooseEntry], rounds: [Cuts]) -> Bool {
-  (every round, cuts in rounds { fills(entries, cuts, round) })
+spec fn fills_each(entries: [LooseEntry], rounds: [Bounds]) -> Bool {
+  (every round, bounds in rounds { fills(entries, bounds, round) })
     and every round in 1..rounds.size { rounds[round - 1][entries.size] <= rounds[round][0] }
 }
 
 // Whether, as well, each block has no runs but its one in each round.
-spec fn lays_out(entries: [LooseEntry], rounds: [Cuts]) -> Bool {
+spec fn lays_out(entries: [LooseEntry], rounds: [Bounds]) -> Bool {
   rounds.size >= 1 and fills_each(entries, rounds) and every entry in entries {
     if entry is :block(block) { block.runs.size == rounds.size }
   }
@@ -371,7 +371,7 @@ spec fn lays_out(entries: [LooseEntry], rounds: [Cuts]) -> Bool {
 
 // Whether `count` rounds of `width` entries, from the round `first` on, cover `start..end`.
 spec fn are_back_to_back(
-  rounds: [Cuts],
+  rounds: [Bounds],
   width: Size,
   first: Int,
   count: Int,
@@ -388,7 +388,7 @@ spec fn are_back_to_back(
 }
 
 // Whether the runs share out all of the rounds in order, so that each one's count is true.
-spec fn groups(runs: [LoopRun], rounds: [Cuts], width: Size) -> Bool {
+spec fn groups(runs: [LoopRun], rounds: [Bounds], width: Size) -> Bool {
   rounds.size == rounds_before(runs, runs.size) and every i, run in runs {
     run.first_round == rounds_before(runs, i)
       and are_back_to_back(rounds, width, run.first_round, run.count, run.start, run.end)
@@ -405,10 +405,10 @@ pub spec fn LooseOutline.shows(self, line: Int, position: Int) -> Bool {
   shows(@entries, @rounds, line, position)
 }
 
-spec fn shows(entries: [LooseEntry], rounds: [Cuts], line: Int, position: Int) -> Bool {
+spec fn shows(entries: [LooseEntry], rounds: [Bounds], line: Int, position: Int) -> Bool {
   any i, entry in entries {
     match entry {
-      :item(at) => at == line and any cuts in rounds { cuts.get(i) == position }
+      :item(at) => at == line and any bounds in rounds { bounds.get(i) == position }
       :block(block) => shows(block.body, block.rounds, line, position)
     }
   }

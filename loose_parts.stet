@@ -8,7 +8,7 @@ import ./outline { Entry, count_exact_lines, spec_exact_lines }
 // Cuts two outlines wherever an entry starts in both. Of each part, it returns the loose entries if
 // they have fewer lines, and otherwise the exact ones.
 pub fn shorter_parts(take loose: List<LooseEntry>, exact: [Entry]) -> List<LooseEntry> {
-  spec size = position_of(exact, exact.size)
+  spec size = exact_prefix_end(exact, exact.size)
   proved require loose_outline.tiles(loose, 0, size) and outline.tiles(exact, 0, size)
   claim is_nowhere_longer(result, exact)
 
@@ -19,8 +19,8 @@ pub fn shorter_parts(take loose: List<LooseEntry>, exact: [Entry]) -> List<Loose
     invariant 0 <= from <= to <= exact.size
 
     // The parts before `exact[from]` are settled, and the next one has no cut in it so far.
-    invariant is_chosen(chosen, exact[..from], 0, position_of(exact, from))
-    invariant is_open_part(part, exact, from, to, loose_position_of(old loose, done))
+    invariant is_chosen(chosen, exact[..from], 0, exact_prefix_end(exact, from))
+    invariant is_open_part(part, exact, from, to, loose_prefix_end(old loose, done))
 
     end = entry.end()
     part.push(entry)
@@ -30,7 +30,7 @@ pub fn shorter_parts(take loose: List<LooseEntry>, exact: [Entry]) -> List<Loose
     rival = exact[from..to]
     if count_loose_lines(part) >= count_exact_lines(rival) {
       part = loosened(rival, [0])
-      proof exact_part_is_chosen(part, rival, position_of(exact, from), end)
+      proof exact_part_is_chosen(part, rival, exact_prefix_end(exact, from), end)
     } else {
       proof loose_part_is_chosen(part, exact, from, to, end)
     }

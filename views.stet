@@ -16,16 +16,16 @@ pub fn LooseOutline.views(self) -> List<EntryView> {
   claim are_views_of(result, @entries)
 
   prove every entry in @entries {
-    if entry is :block(block) { is_cut_from(block, block, 0, block.runs.size) }
+    if entry is :block(block) { is_narrowed_from(block, block, 0, block.runs.size) }
   } by {
-    if entry is :block(whole) { is_cut_from_itself(whole) }
+    if entry is :block(whole) { is_narrowed_from_itself(whole) }
   }
 
   views_of(@entries, @rounds, 0, 1)
 }
 
 // Returns views of some entries as they would be if there were only the rounds `from..to`.
-fn views_of(entries: [LooseEntry], rounds: [Cuts], from: Size, to: Size) -> List<EntryView> {
+fn views_of(entries: [LooseEntry], rounds: [Bounds], from: Size, to: Size) -> List<EntryView> {
   proved require lays_out(entries, rounds) and from < to <= rounds.size
   claim result.size == entries.size and every i, entry in entries {
     match entry {
@@ -146,11 +146,11 @@ pub spec fn EntryView.is_view_of(self, entry: LooseEntry) -> Bool {
 }
 
 pub spec fn BlockView.is_view_of(self, block: LooseBlock) -> Bool {
-  is_cut_from(block, @whole, @from, @to)
+  is_narrowed_from(block, @whole, @from, @to)
 }
 
 // Whether a block is another, at every depth, with just what's in the runs `from..to`.
-spec fn is_cut_from(kept: LooseBlock, whole: LooseBlock, from: Int, to: Int) -> Bool {
+spec fn is_narrowed_from(kept: LooseBlock, whole: LooseBlock, from: Int, to: Int) -> Bool {
   0 <= from < to <= whole.runs.size
     and is_renumbered(kept.runs, whole.runs[from..to], whole.runs[from].first_round)
     and has_rounds_of(kept, whole, from, to)

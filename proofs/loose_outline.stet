@@ -2,22 +2,22 @@
 
 part of loose_outline
 
-proof fn round_is_in_order(entries: [LooseEntry], cuts: [Size], round: Int) {
-  require fills(entries, cuts, round)
-  claim every j in 0..cuts.size {
-    every i in 0..j { cuts[i] < cuts[j] }
+proof fn round_is_in_order(entries: [LooseEntry], bounds: [Size], round: Int) {
+  require fills(entries, bounds, round)
+  claim every j in 0..bounds.size {
+    every i in 0..j { bounds[i] < bounds[j] }
   }
 }
 
-proof fn cuts_are_in_order(entries: [LooseEntry], rounds: [Cuts]) {
+proof fn bounds_are_in_order(entries: [LooseEntry], rounds: [Bounds]) {
   require lays_out(entries, rounds)
-  claim every cuts in rounds { cuts.size == entries.size + 1 }
-  claim every round, cuts in rounds {
-    every j in 0..cuts.size {
-      every i in 0..j { cuts[i] < cuts[j] }
+  claim every bounds in rounds { bounds.size == entries.size + 1 }
+  claim every round, bounds in rounds {
+    every j in 0..bounds.size {
+      every i in 0..j { bounds[i] < bounds[j] }
     }
   } by {
-    round_is_in_order(entries, cuts, round)
+    round_is_in_order(entries, bounds, round)
   }
 
   claim every later in 0..rounds.size {
@@ -81,24 +81,24 @@ proof fn narrowed_is_laid_out(entries: [LooseEntry], block: LooseBlock, from: In
 // One entry's share of `shows`.
 spec fn entry_shows(
   entries: [LooseEntry],
-  rounds: [Cuts],
+  rounds: [Bounds],
   i: Int,
   line: Int,
   position: Int,
 ) -> Bool {
   0 <= i < entries.size and match entries[i] {
-    :item(at) => at == line and any cuts in rounds { cuts.get(i) == position }
+    :item(at) => at == line and any bounds in rounds { bounds.get(i) == position }
     :block(block) => shows(block.body, block.rounds, line, position)
   }
 }
 
-// Whether a position is between the cuts `from` and `to` of a round.
-spec fn is_between(cuts: [Size], from: Int, to: Int, position: Int) -> Bool {
-  0 <= from <= to < cuts.size and cuts[from] <= position < cuts[to]
+// Whether a position is between the bounds `from` and `to` of a round.
+spec fn is_between(bounds: [Size], from: Int, to: Int, position: Int) -> Bool {
+  0 <= from <= to < bounds.size and bounds[from] <= position < bounds[to]
 }
 
-spec fn is_in_rounds(rounds: [Cuts], width: Int, position: Int) -> Bool {
-  any cuts in rounds { is_between(cuts, 0, width, position) }
+spec fn is_in_rounds(rounds: [Bounds], width: Int, position: Int) -> Bool {
+  any bounds in rounds { is_between(bounds, 0, width, position) }
 }
 
 // Each position of a run is in one of its rounds.
@@ -133,19 +133,19 @@ proof fn round_has_a_run(block: LooseBlock, round: Int, runs: Int) {
   if round < block.runs[runs - 1].first_round {
     round_has_a_run(block, round, runs - 1)
   } else {
-    cuts_are_in_order(block.body, block.rounds)
+    bounds_are_in_order(block.body, block.rounds)
   }
 }
 
 // A line is in its entry's part of the first round, and all that it stands for is in that entry's
 // part of some round.
-proof fn entry_holds(entries: [LooseEntry], rounds: [Cuts], i: Int, line: Int, position: Int) {
+proof fn entry_holds(entries: [LooseEntry], rounds: [Bounds], i: Int, line: Int, position: Int) {
   require lays_out(entries, rounds), entry_shows(entries, rounds, i, line, position)
   claim is_between(rounds[0], i, i + 1, line)
-  claim any cuts in rounds { is_between(cuts, i, i + 1, position) }
+  claim any bounds in rounds { is_between(bounds, i, i + 1, position) }
 
   if entries[i] is :block(block) {
-    cuts_are_in_order(block.body, block.rounds)
+    bounds_are_in_order(block.body, block.rounds)
     prove every j in 0..block.body.size {
       if entry_shows(block.body, block.rounds, j, line, position) {
         is_between(block.rounds[0], 0, block.body.size, line)
@@ -157,8 +157,8 @@ proof fn entry_holds(entries: [LooseEntry], rounds: [Cuts], i: Int, line: Int, p
 
     shown_by_an_entry(block.body, block.rounds, line, position)
     prove block.runs[0].start <= line < block.runs[0].end
-    prove every round, cuts in block.rounds {
-      if is_between(cuts, 0, block.body.size, position) {
+    prove every round, bounds in block.rounds {
+      if is_between(bounds, 0, block.body.size, position) {
         any run in block.runs { run.start <= position < run.end }
       }
     } by {
@@ -167,14 +167,14 @@ proof fn entry_holds(entries: [LooseEntry], rounds: [Cuts], i: Int, line: Int, p
   }
 }
 
-proof fn shown_by_an_entry(entries: [LooseEntry], rounds: [Cuts], line: Int, position: Int) {
+proof fn shown_by_an_entry(entries: [LooseEntry], rounds: [Bounds], line: Int, position: Int) {
   claim shows(entries, rounds, line, position)
     == any i in 0..entries.size { entry_shows(entries, rounds, i, line, position) }
 }
 
 proof fn line_is_in_one_entry(
   entries: [LooseEntry],
-  rounds: [Cuts],
+  rounds: [Bounds],
   i: Int,
   line: Int,
   position: Int,
@@ -194,7 +194,13 @@ proof fn line_is_in_one_entry(
 }
 
 // No position has two lines.
-proof fn has_one_line(entries: [LooseEntry], rounds: [Cuts], line: Int, other: Int, position: Int) {
+proof fn has_one_line(
+  entries: [LooseEntry],
+  rounds: [Bounds],
+  line: Int,
+  other: Int,
+  position: Int,
+) {
   require lays_out(entries, rounds),
     shows(entries, rounds, line, position),
     shows(entries, rounds, other, position)
@@ -210,7 +216,7 @@ proof fn has_one_line(entries: [LooseEntry], rounds: [Cuts], line: Int, other: I
   } by {
     entry_holds(entries, rounds, i, line, position)
     entry_holds(entries, rounds, j, other, position)
-    cuts_are_in_order(entries, rounds)
+    bounds_are_in_order(entries, rounds)
     if entries[i] is :block(block) {
       has_one_line(block.body, block.rounds, line, other, position)
     }
@@ -229,7 +235,7 @@ internal proof fn LooseOutline.shows_once(self, line: Int, other: Int, position:
 internal proof fn LooseOutline.shows_inside(self, line: Int, position: Int) {
   claim if @shows(line, position) { 0 <= line < @size and 0 <= position < @size }
 
-  cuts_are_in_order(@entries, @rounds)
+  bounds_are_in_order(@entries, @rounds)
   prove every i in 0..@entries.size {
     if entry_shows(@entries, @rounds, i, line, position) {
       0 <= line < @size and 0 <= position < @size
@@ -294,7 +300,7 @@ pub proof fn body_has_fewer_lines(entries: [LooseEntry], index: Int) {
 }
 
 // In two or more rounds, no line stands for just one position.
-proof fn line_has_another(entries: [LooseEntry], rounds: [Cuts], line: Int, position: Int) {
+proof fn line_has_another(entries: [LooseEntry], rounds: [Bounds], line: Int, position: Int) {
   require lays_out(entries, rounds), rounds.size >= 2, shows(entries, rounds, line, position)
   claim any other: Size { other != position and shows(entries, rounds, line, other) }
 
@@ -306,7 +312,7 @@ proof fn line_has_another(entries: [LooseEntry], rounds: [Cuts], line: Int, posi
     if entries[i] is :block(block) {
       line_has_another(block.body, block.rounds, line, position)
     } else {
-      cuts_are_in_order(entries, rounds)
+      bounds_are_in_order(entries, rounds)
       prove shows(entries, rounds, line, rounds[0][i])
         and shows(entries, rounds, line, rounds[1][i])
     }
@@ -336,13 +342,13 @@ internal proof fn LooseOutline.shares_line(self, index: Int, line: Int, position
   }
 }
 
-proof fn position_has_a_line(entries: [LooseEntry], rounds: [Cuts], position: Int) {
+proof fn position_has_a_line(entries: [LooseEntry], rounds: [Bounds], position: Int) {
   require lays_out(entries, rounds), is_in_rounds(rounds, entries.size, position)
   claim any line: Size { shows(entries, rounds, line, position) }
 
-  prove every round, cuts in rounds {
+  prove every round, bounds in rounds {
     every i in 0..entries.size {
-      if is_between(cuts, i, i + 1, position) {
+      if is_between(bounds, i, i + 1, position) {
         any line: Size { shows(entries, rounds, line, position) }
       }
     }

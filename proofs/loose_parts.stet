@@ -3,11 +3,11 @@
 part of loose_parts
 
 // The position that the first `count` entries reach.
-spec fn position_of(exact: [Entry], count: Int) -> Int {
+spec fn exact_prefix_end(exact: [Entry], count: Int) -> Int {
   if 1 <= count <= exact.size { outline.end_of(exact[count - 1]) } else { 0 }
 }
 
-spec fn loose_position_of(entries: [LooseEntry], count: Int) -> Int {
+spec fn loose_prefix_end(entries: [LooseEntry], count: Int) -> Int {
   if 1 <= count <= entries.size { loose_outline.end_of(entries[count - 1]) } else { 0 }
 }
 
@@ -30,9 +30,9 @@ spec fn is_chosen(entries: [LooseEntry], exact: [Entry], start: Int, end: Int) -
 spec fn has_no_inner_cut(part: [LooseEntry], exact: [Entry], from: Int, to: Int, end: Int) -> Bool {
   0 <= from < to <= exact.size
     and not part.is_empty()
-    and loose_outline.start_of(part[0]) == position_of(exact, from)
+    and loose_outline.start_of(part[0]) == exact_prefix_end(exact, from)
     and (every entry in part {
-      position_of(exact, from) <= loose_outline.start_of(entry) < end
+      exact_prefix_end(exact, from) <= loose_outline.start_of(entry) < end
     })
     and (every j in from..to { outline.start_of(exact[j]) < end })
     and every i in 1..part.size {
@@ -44,10 +44,10 @@ spec fn has_no_inner_cut(part: [LooseEntry], exact: [Entry], from: Int, to: Int,
 
 // Whether a part has been read up to `end`, and isn't complete yet.
 spec fn is_open_part(part: [LooseEntry], exact: [Entry], from: Int, to: Int, end: Int) -> Bool {
-  if part.is_empty() { return from == to and position_of(exact, to) == end }
+  if part.is_empty() { return from == to and exact_prefix_end(exact, to) == end }
   has_no_inner_cut(part, exact, from, to, end)
-    and position_of(exact, to) != end
-    and (to == exact.size or position_of(exact, to) > end)
+    and exact_prefix_end(exact, to) != end
+    and (to == exact.size or exact_prefix_end(exact, to) > end)
 }
 
 // Whether each entry starts where its exact one does, and has as many lines.
@@ -76,19 +76,24 @@ proof fn exact_part_is_chosen(part: [LooseEntry], exact: [Entry], start: Int, en
 }
 
 proof fn loose_part_is_chosen(part: [LooseEntry], exact: [Entry], from: Int, to: Int, end: Int) {
-  require outline.tiles(exact, 0, position_of(exact, exact.size))
+  require outline.tiles(exact, 0, exact_prefix_end(exact, exact.size))
   require has_no_inner_cut(part, exact, from, to, end)
   require spec_loose_lines(part) <= spec_exact_lines(exact[from..to])
-  claim is_chosen(part, exact[from..to], position_of(exact, from), end)
+  claim is_chosen(part, exact[from..to], exact_prefix_end(exact, from), end)
 
-  outline.tiles_are_in_order(exact, 0, position_of(exact, exact.size))
+  outline.tiles_are_in_order(exact, 0, exact_prefix_end(exact, exact.size))
 }
 
 proof fn parts_join(chosen: [LooseEntry], part: [LooseEntry], exact: [Entry], from: Int, to: Int) {
   require 0 <= from < to <= exact.size
-  require is_chosen(chosen, exact[..from], 0, position_of(exact, from))
-  require is_chosen(part, exact[from..to], position_of(exact, from), position_of(exact, to))
-  claim is_chosen(chosen + part, exact[..to], 0, position_of(exact, to))
+  require is_chosen(chosen, exact[..from], 0, exact_prefix_end(exact, from))
+  require is_chosen(
+    part,
+    exact[from..to],
+    exact_prefix_end(exact, from),
+    exact_prefix_end(exact, to),
+  )
+  claim is_chosen(chosen + part, exact[..to], 0, exact_prefix_end(exact, to))
 
   spec both = chosen + part
   spec n = chosen.size

@@ -2,17 +2,18 @@
 
 part of loose_outline
 
-proof fn is_cut_from_itself(block: LooseBlock) {
-  claim is_cut_from(block, block, 0, block.runs.size)
+proof fn is_narrowed_from_itself(block: LooseBlock) {
+  claim is_narrowed_from(block, block, 0, block.runs.size)
 
   prove every entry in block.body {
-    if entry is :block(inner) { is_cut_from(inner, inner, 0, inner.runs.size) }
+    if entry is :block(inner) { is_narrowed_from(inner, inner, 0, inner.runs.size) }
   } by {
-    if entry is :block(one) { is_cut_from_itself(one) }
+    if entry is :block(one) { is_narrowed_from_itself(one) }
   }
 }
 
-// The rounds `first..beyond` of a block that was cut from another are some of that one's rounds.
+// The rounds `first..beyond` of a block that was narrowed from another are some of that one's
+// rounds.
 proof fn narrowing_twice(
   entries: [LooseEntry],
   kept: LooseBlock,
@@ -22,7 +23,7 @@ proof fn narrowing_twice(
   first: Int,
   beyond: Int,
 ) {
-  require is_cut_from(kept, whole, from, to), is_narrowed(entries, kept, first, beyond)
+  require is_narrowed_from(kept, whole, from, to), is_narrowed(entries, kept, first, beyond)
 
   spec skipped = whole.runs[from].first_round
   claim is_narrowed(entries, whole, skipped + first, skipped + beyond)
