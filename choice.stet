@@ -3,7 +3,7 @@
 part proofs/choice
 
 import ./rules { Limits, Repeat, has_period, is_candidate, is_shortest, may_fold }
-import ./runs { Run, find_runs, is_run }
+import ./streaks { Streak, find_streaks, is_streak }
 
 // Takes the repeat that saves the most lines, then the best of what that leaves, and so on. Returns
 // them in order of position.
@@ -24,7 +24,7 @@ pub fn choose_repeats(ids: [Size], limits: Limits) -> List<Repeat> {
 
   claim terminates
 
-  var waiting = worthwhile_runs(ids, limits)
+  var waiting = worthwhile_streaks(ids, limits)
   var chosen = Chosen { owners: List.filled(ids.size, none) }
   loop {
     invariant chosen.owners.size == ids.size and is_heap(waiting.items(), is_better)
@@ -32,40 +32,40 @@ pub fn choose_repeats(ids: [Size], limits: Limits) -> List<Repeat> {
     decreases total_length(waiting.items())
 
     spec queue = waiting.items()
-    run = waiting.pop(is_better) else break
+    streak = waiting.pop(is_better) else break
     spec others = waiting.items()
-    proof order_is_ignored(ids, limits, chosen.repeats, queue, others + [run])
-    proof length_is_kept(queue, others, run)
-    prove every other in others { not ranks_above(repeat_in(other), repeat_in(run)) }
-    rest = chosen.free_part(run) else {
-      proof dropping_keeps_track(ids, limits, chosen, others, run, none)
+    proof order_is_ignored(ids, limits, chosen.repeats, queue, others + [streak])
+    proof length_is_kept(queue, others, streak)
+    prove every other in others { not ranks_above(repeat_in(other), repeat_in(streak)) }
+    rest = chosen.free_part(streak) else {
+      proof dropping_keeps_track(ids, limits, chosen, others, streak, none)
       continue
     }
 
-    if rest == run {
-      proof run_is_free(ids, limits, chosen, others, run)
-      proof best_run_is_shortest(ids, limits, chosen, others, run)
-      proof choosing_keeps_track(ids, limits, chosen.repeats, others, run)
-      chosen.add(repeat_in(run))
+    if rest == streak {
+      proof streak_is_free(ids, limits, chosen, others, streak)
+      proof best_streak_is_shortest(ids, limits, chosen, others, streak)
+      proof choosing_keeps_track(ids, limits, chosen.repeats, others, streak)
+      chosen.add(repeat_in(streak))
     } else if limits.allow(repeat_in(rest)) {
-      // Losing ids never makes a run better, so it's soon enough to rank it again now.
+      // Losing ids never makes a streak better, so it's soon enough to rank it again now.
       waiting.push(rest, is_better)
-      proof trimming_keeps_track(ids, limits, chosen, others, run, rest)
+      proof trimming_keeps_track(ids, limits, chosen, others, streak, rest)
       proof order_is_ignored(ids, limits, chosen.repeats, others + [rest], waiting.items())
       proof length_is_kept(waiting.items(), others, rest)
     } else {
-      proof dropping_keeps_track(ids, limits, chosen, others, run, rest)
+      proof dropping_keeps_track(ids, limits, chosen, others, streak, rest)
     }
   }
 
   chosen.in_order()
 }
 
-fn worthwhile_runs(ids: [Size], limits: Limits) -> Heap<Run> {
+fn worthwhile_streaks(ids: [Size], limits: Limits) -> Heap<Streak> {
   claim is_heap(result.items(), is_better) and is_on_track(ids, limits, [], result.items())
 
-  found = find_runs(ids, limits.max_block)
-  worthwhile = found.filter(run => limits.allow(repeat_in(run)))
+  found = find_streaks(ids, limits.max_block)
+  worthwhile = found.filter(streak => limits.allow(repeat_in(streak)))
   proof starts_on_track(ids, limits, found, worthwhile)
   spec in_any_order = worthwhile
   waiting = Heap.of(worthwhile, is_better)
@@ -73,12 +73,12 @@ fn worthwhile_runs(ids: [Size], limits: Limits) -> Heap<Run> {
   waiting
 }
 
-// As many whole repetitions as a run has, counted from its start.
-fn repeat_in(run: Run) -> Repeat {
-  Repeat { start: run.start, unit: run.unit, count: run.count() }
+// As many whole repetitions as a streak has, counted from its start.
+fn repeat_in(streak: Streak) -> Repeat {
+  Repeat { start: streak.start, unit: streak.unit, count: streak.count() }
 }
 
-fn is_better(a: Run, b: Run) -> Bool {
+fn is_better(a: Streak, b: Streak) -> Bool {
   claim result == ranks_above(repeat_in(a), repeat_in(b))
 
   (-repeat_in(a).lines_saved(), a.start) < (-repeat_in(b).lines_saved(), b.start)
@@ -110,15 +110,15 @@ fn Chosen.in_order(self) -> List<Repeat> {
   @repeats.sorted_by(repeat => repeat.start)
 }
 
-// Returns what's left of a run, or none if all of it has been taken.
+// Returns what's left of a streak, or none if all of it has been taken.
 //
-// Only its ends need a look. A repeat that lies inside a run is shorter than their two units
-// together, so it saves less and can't have been chosen first. `run_is_free` proves that.
-fn Chosen.free_part(self, run: Run) -> Run? {
-  proved require run.end <= @owners.size
-  claim is_rest_of(@owners, run, result)
+// Only its ends need a look. A repeat that lies inside a streak is shorter than their two units
+// together, so it saves less and can't have been chosen first. `streak_is_free` proves that.
+fn Chosen.free_part(self, streak: Streak) -> Streak? {
+  proved require streak.end <= @owners.size
+  claim is_rest_of(@owners, streak, result)
 
-  var start = run.start, end = run.end
+  var start = streak.start, end = streak.end
   while start < end and @owners[start] is some(owner) {
     decreases @owners.size - start
 
@@ -131,7 +131,7 @@ fn Chosen.free_part(self, run: Run) -> Run? {
     end = @repeats[owner].start
   }
 
-  if start < end { Run { start, end, unit: run.unit } } else { none }
+  if start < end { Streak { start, end, unit: streak.unit } } else { none }
 }
 
 // The claims above are written in terms of these definitions.

@@ -12,87 +12,88 @@ spec fn is_taken(owners: [Size?], start: Int, end: Int) -> Bool {
   0 <= start and end <= owners.size and every at in start..end { owners[at] is not none }
 }
 
-// Whether `rest` is a run without the taken ids at its two ends.
-spec fn is_rest_of(owners: [Size?], run: Run, rest: Run?) -> Bool {
-  left = rest else return is_taken(owners, run.start, run.end)
-  left.unit == run.unit
-    and is_taken(owners, run.start, left.start)
-    and is_taken(owners, left.end, run.end)
-    and run.start <= left.start
-    and left.end <= run.end
+// Whether `rest` is a streak without the taken ids at its two ends.
+spec fn is_rest_of(owners: [Size?], streak: Streak, rest: Streak?) -> Bool {
+  left = rest else return is_taken(owners, streak.start, streak.end)
+  left.unit == streak.unit
+    and is_taken(owners, streak.start, left.start)
+    and is_taken(owners, left.end, streak.end)
+    and streak.start <= left.start
+    and left.end <= streak.end
     and owners[left.start] is none
     and owners[left.end - 1] is none
 }
 
-spec fn contains(run: Run, rival: Repeat) -> Bool {
-  rival.unit == run.unit and run.start <= rival.start and end_of(rival) <= run.end
+spec fn contains(streak: Streak, rival: Repeat) -> Bool {
+  rival.unit == streak.unit and streak.start <= rival.start and end_of(rival) <= streak.end
 }
 
-spec fn is_waiting(waiting: [Run], rival: Repeat) -> Bool {
-  any run in waiting { contains(run, rival) }
+spec fn is_waiting(waiting: [Streak], rival: Repeat) -> Bool {
+  any streak in waiting { contains(streak, rival) }
 }
 
-spec fn is_worthwhile(ids: [Size], run: Run, limits: Limits) -> Bool {
-  has_period(ids, run.start, run.end, run.unit) and could_fold(ids, repeat_in(run), limits)
+spec fn is_worthwhile(ids: [Size], streak: Streak, limits: Limits) -> Bool {
+  has_period(ids, streak.start, streak.end, streak.unit)
+    and could_fold(ids, repeat_in(streak), limits)
 }
 
 // The loop's invariant. Nothing that's waiting ranks above anything that's been chosen, and
-// whatever could be folded has either lost to a chosen repeat or is inside a waiting run.
-spec fn is_on_track(ids: [Size], limits: Limits, chosen: [Repeat], waiting: [Run]) -> Bool {
+// whatever could be folded has either lost to a chosen repeat or is inside a waiting streak.
+spec fn is_on_track(ids: [Size], limits: Limits, chosen: [Repeat], waiting: [Streak]) -> Bool {
   (every repeat in chosen {
     may_fold(ids, repeat.start, repeat.unit, repeat.count, limits)
   })
-    and (every run in waiting { is_worthwhile(ids, run, limits) })
-    and (every run in waiting {
-      every repeat in chosen { not ranks_above(repeat_in(run), repeat) }
+    and (every streak in waiting { is_worthwhile(ids, streak, limits) })
+    and (every streak in waiting {
+      every repeat in chosen { not ranks_above(repeat_in(streak), repeat) }
     })
     and every rival: Repeat {
       if could_fold(ids, rival, limits) { is_settled(chosen, rival) or is_waiting(waiting, rival) }
     }
 }
 
-proof fn run_is_as_good(run: Run, rival: Repeat) {
-  require contains(run, rival)
-  claim rival.count <= repeat_in(run).count and saving(rival) <= saving(repeat_in(run))
-  claim not ranks_above(rival, repeat_in(run))
+proof fn streak_is_as_good(streak: Streak, rival: Repeat) {
+  require contains(streak, rival)
+  claim rival.count <= repeat_in(streak).count and saving(rival) <= saving(repeat_in(streak))
+  claim not ranks_above(rival, repeat_in(streak))
 }
 
-// Ids that repeat are part of a run, which is found by growing them at both ends.
-proof fn grows_to_a_run(ids: [Size], found: [Run], max_unit: Int, part: Run) {
+// Ids that repeat are part of a streak, which is found by growing them at both ends.
+proof fn grows_to_a_streak(ids: [Size], found: [Streak], max_unit: Int, part: Streak) {
   require ids.size <= Size.largest()
-  require every run: Run {
-    if is_run(ids, run, max_unit) { found.has(run) }
+  require every streak: Streak {
+    if is_streak(ids, streak, max_unit) { found.has(streak) }
   }
 
   require has_period(ids, part.start, part.end, part.unit)
   require part.end - part.start >= 2 * part.unit and part.unit <= max_unit
-  claim any run in found {
-    run.unit == part.unit and run.start <= part.start and part.end <= run.end
+  claim any streak in found {
+    streak.unit == part.unit and streak.start <= part.start and part.end <= streak.end
   }
 
   decreases part.start + ids.size - part.end
 
   if part.start > 0 and ids[part.start - 1] == ids[part.start - 1 + part.unit] {
-    grows_to_a_run(ids, found, max_unit, Run { ..part, start: part.start - 1 })
+    grows_to_a_streak(ids, found, max_unit, Streak { ..part, start: part.start - 1 })
   } else if part.end < ids.size and ids[part.end] == ids[part.end - part.unit] {
-    grows_to_a_run(ids, found, max_unit, Run { ..part, end: part.end + 1 })
+    grows_to_a_streak(ids, found, max_unit, Streak { ..part, end: part.end + 1 })
   }
 }
 
-proof fn starts_on_track(ids: [Size], limits: Limits, found: [Run], worthwhile: [Run]) {
+proof fn starts_on_track(ids: [Size], limits: Limits, found: [Streak], worthwhile: [Streak]) {
   require ids.size <= Size.largest()
-  require every run in found { is_run(ids, run, limits.max_block) }
-  require every run: Run {
-    if is_run(ids, run, limits.max_block) { found.has(run) }
+  require every streak in found { is_streak(ids, streak, limits.max_block) }
+  require every streak: Streak {
+    if is_streak(ids, streak, limits.max_block) { found.has(streak) }
   }
 
-  require worthwhile == found.filter(run => limits.allow(repeat_in(run)))
+  require worthwhile == found.filter(streak => limits.allow(repeat_in(streak)))
   claim is_on_track(ids, limits, [], worthwhile)
 
   prove every rival: Repeat {
     if could_fold(ids, rival, limits) { is_waiting(worthwhile, rival) }
   } by {
-    grows_to_a_run(ids, found, limits.max_block, Run {
+    grows_to_a_streak(ids, found, limits.max_block, Streak {
       start: rival.start,
       end: end_of(rival),
       unit: rival.unit,
@@ -104,31 +105,37 @@ proof fn order_is_ignored(
   ids: [Size],
   limits: Limits,
   chosen: [Repeat],
-  waiting: [Run],
-  reordered: [Run],
+  waiting: [Streak],
+  reordered: [Streak],
 ) {
   require is_on_track(ids, limits, chosen, waiting), is_permutation(reordered, waiting)
   claim is_on_track(ids, limits, chosen, reordered)
 }
 
-// A rival inside a waiting run has lost if any of its ids is taken.
-proof fn loses_to_owner(chosen: Chosen, run: Run, rival: Repeat, at: Int) {
-  require every repeat in chosen.repeats { not ranks_above(repeat_in(run), repeat) }
-  require contains(run, rival), covers(rival, at), at < chosen.owners.size
+// A rival inside a waiting streak has lost if any of its ids is taken.
+proof fn loses_to_owner(chosen: Chosen, streak: Streak, rival: Repeat, at: Int) {
+  require every repeat in chosen.repeats { not ranks_above(repeat_in(streak), repeat) }
+  require contains(streak, rival), covers(rival, at), at < chosen.owners.size
   claim chosen.owners[at] is none or is_settled(chosen.repeats, rival)
 }
 
-// So one that hasn't lost is inside what's left of that run.
-proof fn rival_is_in_rest(ids: [Size], limits: Limits, chosen: Chosen, run: Run, rest: Run?) {
-  require chosen.owners.size == ids.size, is_rest_of(chosen.owners, run, rest)
-  require every repeat in chosen.repeats { not ranks_above(repeat_in(run), repeat) }
+// So one that hasn't lost is inside what's left of that streak.
+proof fn rival_is_in_rest(
+  ids: [Size],
+  limits: Limits,
+  chosen: Chosen,
+  streak: Streak,
+  rest: Streak?,
+) {
+  require chosen.owners.size == ids.size, is_rest_of(chosen.owners, streak, rest)
+  require every repeat in chosen.repeats { not ranks_above(repeat_in(streak), repeat) }
   claim every rival: Repeat {
-    if could_fold(ids, rival, limits) and contains(run, rival) {
+    if could_fold(ids, rival, limits) and contains(streak, rival) {
       is_settled(chosen.repeats, rival)
         or (rest is some(left) and contains(left, rival) and limits.allow(repeat_in(left)))
     }
   } by {
-    loses_to_owner(chosen, run, rival, rival.start)
+    loses_to_owner(chosen, streak, rival, rival.start)
   }
 }
 
@@ -136,77 +143,84 @@ proof fn dropping_keeps_track(
   ids: [Size],
   limits: Limits,
   chosen: Chosen,
-  others: [Run],
-  run: Run,
-  rest: Run?,
+  others: [Streak],
+  streak: Streak,
+  rest: Streak?,
 ) {
-  require is_on_track(ids, limits, chosen.repeats, others + [run])
-  require chosen.owners.size == ids.size, is_rest_of(chosen.owners, run, rest)
+  require is_on_track(ids, limits, chosen.repeats, others + [streak])
+  require chosen.owners.size == ids.size, is_rest_of(chosen.owners, streak, rest)
   require if rest is some(left) { not limits.allow(repeat_in(left)) }
   claim is_on_track(ids, limits, chosen.repeats, others)
 
-  rival_is_in_rest(ids, limits, chosen, run, rest)
+  rival_is_in_rest(ids, limits, chosen, streak, rest)
 }
 
 proof fn trimming_keeps_track(
   ids: [Size],
   limits: Limits,
   chosen: Chosen,
-  others: [Run],
-  run: Run,
-  rest: Run,
+  others: [Streak],
+  streak: Streak,
+  rest: Streak,
 ) {
-  require is_on_track(ids, limits, chosen.repeats, others + [run])
-  require chosen.owners.size == ids.size, is_rest_of(chosen.owners, run, rest)
+  require is_on_track(ids, limits, chosen.repeats, others + [streak])
+  require chosen.owners.size == ids.size, is_rest_of(chosen.owners, streak, rest)
   require limits.allow(repeat_in(rest))
   claim is_on_track(ids, limits, chosen.repeats, others + [rest])
 
-  rival_is_in_rest(ids, limits, chosen, run, rest)
-  run_is_as_good(run, repeat_in(rest))
+  rival_is_in_rest(ids, limits, chosen, streak, rest)
+  streak_is_as_good(streak, repeat_in(rest))
 }
 
 proof fn choosing_keeps_track(
   ids: [Size],
   limits: Limits,
   chosen: [Repeat],
-  others: [Run],
-  run: Run,
+  others: [Streak],
+  streak: Streak,
 ) {
-  require is_on_track(ids, limits, chosen, others + [run]), is_shortest(ids, run.start, run.unit)
-  require every other in others { not ranks_above(repeat_in(other), repeat_in(run)) }
-  claim is_on_track(ids, limits, chosen + [repeat_in(run)], others)
+  require is_on_track(ids, limits, chosen, others + [streak]),
+    is_shortest(ids, streak.start, streak.unit)
+  require every other in others { not ranks_above(repeat_in(other), repeat_in(streak)) }
+  claim is_on_track(ids, limits, chosen + [repeat_in(streak)], others)
 }
 
-// A rival that ranks above every waiting run has lost to a chosen repeat.
+// A rival that ranks above every waiting streak has lost to a chosen repeat.
 proof fn better_rival_is_settled(
   ids: [Size],
   limits: Limits,
   chosen: [Repeat],
-  waiting: [Run],
+  waiting: [Streak],
   rival: Repeat,
 ) {
   require is_on_track(ids, limits, chosen, waiting), could_fold(ids, rival, limits)
-  require every run in waiting { ranks_above(rival, repeat_in(run)) }
+  require every streak in waiting { ranks_above(rival, repeat_in(streak)) }
   claim is_settled(chosen, rival)
 }
 
-// A run whose ends are free is free all through. The first chosen repeat inside it would be at
+// A streak whose ends are free is free all through. The first chosen repeat inside it would be at
 // least as long as their two units together. So it would also repeat from one id earlier, which is
 // free, and that would have been chosen in its place.
-proof fn run_is_free(ids: [Size], limits: Limits, chosen: Chosen, others: [Run], run: Run) {
-  require is_on_track(ids, limits, chosen.repeats, others + [run])
-  require chosen.owners.size == ids.size, is_rest_of(chosen.owners, run, run)
-  claim is_free(chosen.owners, run.start, run.end)
-  claim run.start < end_of(repeat_in(run)) <= run.end
+proof fn streak_is_free(
+  ids: [Size],
+  limits: Limits,
+  chosen: Chosen,
+  others: [Streak],
+  streak: Streak,
+) {
+  require is_on_track(ids, limits, chosen.repeats, others + [streak])
+  require chosen.owners.size == ids.size, is_rest_of(chosen.owners, streak, streak)
+  claim is_free(chosen.owners, streak.start, streak.end)
+  claim streak.start < end_of(repeat_in(streak)) <= streak.end
 
-  prove every at in run.start..run.end { chosen.owners[at] is none } by {
-    if at > run.start and chosen.owners[at] is some(owner) {
+  prove every at in streak.start..streak.end { chosen.owners[at] is none } by {
+    if at > streak.start and chosen.owners[at] is some(owner) {
       inner = chosen.repeats[owner]
 
       // This is where its length matters.
-      repeats_from_earlier(ids, limits, run, inner)
+      repeats_from_earlier(ids, limits, streak, inner)
       earlier = Repeat { ..inner, start: at - 1 }
-      better_rival_is_settled(ids, limits, chosen.repeats, others + [run], earlier)
+      better_rival_is_settled(ids, limits, chosen.repeats, others + [streak], earlier)
       prove every index, winner in chosen.repeats { not prevails(winner, earlier) } by {
         if prevails(winner, earlier) { prove chosen.owners[max(winner.start, at - 1)] == index }
       }
@@ -214,40 +228,46 @@ proof fn run_is_free(ids: [Size], limits: Limits, chosen: Chosen, others: [Run],
   }
 }
 
-proof fn repeats_from_earlier(ids: [Size], limits: Limits, run: Run, inner: Repeat) {
-  require is_worthwhile(ids, run, limits), could_fold(ids, inner, limits)
-  require run.start < inner.start, end_of(inner) <= run.end, saving(inner) >= saving(repeat_in(run))
+proof fn repeats_from_earlier(ids: [Size], limits: Limits, streak: Streak, inner: Repeat) {
+  require is_worthwhile(ids, streak, limits), could_fold(ids, inner, limits)
+  require streak.start < inner.start,
+    end_of(inner) <= streak.end,
+    saving(inner) >= saving(repeat_in(streak))
   claim is_candidate(ids, inner.start - 1, inner.unit, inner.count, limits)
 
-  // It has room to step on by the run's unit, then by its own, and then back by the run's.
-  prove inner.unit * inner.count >= run.unit + inner.unit
+  // It has room to step on by the streak's unit, then by its own, and then back by the streak's.
+  prove inner.unit * inner.count >= streak.unit + inner.unit
 }
 
-// If the best run's unit were a repetition, the shorter unit would cover the same free ids and
+// If the best streak's unit were a repetition, the shorter unit would cover the same free ids and
 // rank higher.
-proof fn best_run_is_shortest(
+proof fn best_streak_is_shortest(
   ids: [Size],
   limits: Limits,
   chosen: Chosen,
-  others: [Run],
-  run: Run,
+  others: [Streak],
+  streak: Streak,
 ) {
-  require is_on_track(ids, limits, chosen.repeats, others + [run])
-  require is_free(chosen.owners, run.start, run.end)
-  require every other in others { not ranks_above(repeat_in(other), repeat_in(run)) }
-  claim is_shortest(ids, run.start, run.unit)
+  require is_on_track(ids, limits, chosen.repeats, others + [streak])
+  require is_free(chosen.owners, streak.start, streak.end)
+  require every other in others { not ranks_above(repeat_in(other), repeat_in(streak)) }
+  claim is_shortest(ids, streak.start, streak.unit)
 
-  best = repeat_in(run)
-  prove every shorter in 1..run.unit {
-    run.unit % shorter != 0 or not has_period(ids, run.start, run.start + run.unit, shorter)
+  best = repeat_in(streak)
+  prove every shorter in 1..streak.unit {
+    streak.unit % shorter != 0
+      or not has_period(ids, streak.start, streak.start + streak.unit, shorter)
   } by {
-    if run.unit % shorter == 0 and has_period(ids, run.start, run.start + run.unit, shorter) {
-      shorter_period_goes_on(ids, run.start, end_of(best), run.unit, shorter)
-      count = run.unit / shorter * best.count
-      finer = Repeat { start: run.start, unit: shorter, count }
-      better_rival_is_settled(ids, limits, chosen.repeats, others + [run], finer)
+    if streak.unit % shorter == 0
+        and has_period(ids, streak.start, streak.start + streak.unit, shorter) {
+      shorter_period_goes_on(ids, streak.start, end_of(best), streak.unit, shorter)
+      count = streak.unit / shorter * best.count
+      finer = Repeat { start: streak.start, unit: shorter, count }
+      better_rival_is_settled(ids, limits, chosen.repeats, others + [streak], finer)
       prove every index, winner in chosen.repeats { not prevails(winner, finer) } by {
-        if prevails(winner, finer) { prove chosen.owners[max(winner.start, run.start)] == index }
+        if prevails(winner, finer) {
+          prove chosen.owners[max(winner.start, streak.start)] == index
+        }
       }
     }
   }
@@ -274,14 +294,14 @@ proof fn chosen_are_apart(chosen: Chosen) {
   }
 }
 
-// Each pass of the loop drops a run or shortens one, so this shrinks.
-spec fn total_length(runs: [Run]) -> Int {
+// Each pass of the loop drops a streak or shortens one, so this shrinks.
+spec fn total_length(streaks: [Streak]) -> Int {
   claim result >= 0
 
-  runs.sum(run => run.end - run.start)
+  streaks.sum(streak => streak.end - streak.start)
 }
 
-proof fn length_is_kept(runs: [Run], others: [Run], run: Run) {
-  require is_permutation(runs, others + [run])
-  claim total_length(runs) == total_length(others) + run.end - run.start
+proof fn length_is_kept(streaks: [Streak], others: [Streak], streak: Streak) {
+  require is_permutation(streaks, others + [streak])
+  claim total_length(streaks) == total_length(others) + streak.end - streak.start
 }

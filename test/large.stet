@@ -23,14 +23,14 @@ pub fn items_of(shape: Shape, size: Size) -> List<Int> {
     :distinct => items = List.filled_by(size, at => at)
     :coin_flips => items = List.filled_by(size, _ => rng.below(2))
 
-    // Nearly as many runs as items.
+    // Nearly as many streaks as items.
     :fibonacci => {
       var shorter: List<Int> = [0]
       items = [0, 1]
       while items.size < size { items.append(replace(edit shorter, copy items)) }
     }
 
-    // A quarter of a million long runs, which all cross the middle.
+    // A quarter of a million long streaks, which all cross the middle.
     :mirrored =>
       items = List.filled_by(size, at => if at <= size / 2 { at % 2 } else { 1 - at % 2 })
 

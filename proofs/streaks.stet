@@ -1,6 +1,6 @@
-// The lemmas that runs.stet's claims need.
+// The lemmas that streaks.stet's claims need.
 
-part of runs
+part of streaks
 
 // What a match of the ids after the middle says about the whole list.
 proof fn match_ahead(ids: [Size], middle: Int, high: Int, text_start: Int, offset: Int, size: Int) {
@@ -39,15 +39,21 @@ proof fn match_behind(
   claim min(middle, other) - size == low or ids[middle - size - 1] != ids[other - size - 1]
 }
 
-// A run that shares a whole unit with a stretch is that stretch, as neither can stop first.
-proof fn stretch_is_the_only_run(ids: [Size], stretch: Run, low: Int, high: Int, shared: Int) {
+// A streak that shares a whole unit with a stretch is that stretch, as neither can stop first.
+proof fn stretch_is_the_only_streak(
+  ids: [Size],
+  stretch: Streak,
+  low: Int,
+  high: Int,
+  shared: Int,
+) {
   require is_stretch(ids, stretch, low, high), stretch.start <= shared <= stretch.end - stretch.unit
-  claim every run: Run {
-    if is_stretch(ids, run, 0, ids.size)
-        and run.unit == stretch.unit
-        and low <= run.start <= shared
-        and shared + run.unit <= run.end <= high {
-      run == stretch
+  claim every streak: Streak {
+    if is_stretch(ids, streak, 0, ids.size)
+        and streak.unit == stretch.unit
+        and low <= streak.start <= shared
+        and shared + streak.unit <= streak.end <= high {
+      streak == stretch
     }
   }
 }

@@ -1,63 +1,65 @@
 // Finds the stretches of a list that repeat, in O(n log n) time however long their units are.
 //
-// This is Main and Lorentz's method: find the runs that cross the middle of the list, and then do
-// the same in each half.
+// This is Main and Lorentz's method: find the streaks that cross the middle of the list, and then
+// do the same in each half.
 
-part proofs/runs
+part proofs/streaks
 
 import ./rules { Limit, has_period }
 
-// A stretch in which each id equals the one `unit` places after it. Its last repetition may be cut
-// short.
-pub data Run { start: Size, end: Size, unit: Size } where start < end and unit >= 1
+// A stretch in which each id equals the one `unit` places after it. Its last repetition may be
+// incomplete.
+pub data Streak { start: Size, end: Size, unit: Size } where start < end and unit >= 1
 
 // The number of whole repetitions.
-pub fn Run.count(self) -> Int { (@end - @start) / @unit }
+pub fn Streak.count(self) -> Int { (@end - @start) / @unit }
 
-// Returns each run that has two or more repetitions of at most `max_unit` ids, and can't be made
-// longer at either end. They're in no particular order. `a a a a` is a run of `a` and one of `a a`,
-// but even so there are fewer than two runs for each id.
-pub fn find_runs(ids: [Size], max_unit: Limit) -> List<Run> {
-  claim every run in result { is_run(ids, run, max_unit) }
-  claim every run: Run {
-    if is_run(ids, run, max_unit) { result.has(run) }
+// Returns each streak that has two or more repetitions of at most `max_unit` ids, and can't be made
+// longer at either end. They're in no particular order. `a a a a` is a streak of `a` and one of
+// `a a`, but even so there are fewer than two streaks for each id.
+pub fn find_streaks(ids: [Size], max_unit: Limit) -> List<Streak> {
+  claim every streak in result { is_streak(ids, streak, max_unit) }
+  claim every streak: Streak {
+    if is_streak(ids, streak, max_unit) { result.has(streak) }
   }
 
   var search = Search { ids, reversed: ids.reversed(), max_unit }
-  search.add_runs_within(0, ids.size)
+  search.add_streaks_within(0, ids.size)
   take search.found
 }
 
-type Search { ids: [Size], reversed: List<Size>, max_unit: Limit, found: List<Run> = [] }
+type Search { ids: [Size], reversed: List<Size>, max_unit: Limit, found: List<Streak> = [] }
   claim is_reverse(@reversed, @ids)
-  claim every run in @found { is_run(@ids, run, @max_unit) }
+  claim every streak in @found { is_streak(@ids, streak, @max_unit) }
   claim every method {
     @ids == old @ids and @max_unit == old @max_unit and (old @found).is_prefix_of(@found)
   }
 
-fn Search.add_runs_within(edit self, low: Size, high: Size) {
+fn Search.add_streaks_within(edit self, low: Size, high: Size) {
   proved require low <= high <= @ids.size
-  claim every run: Run {
-    if is_run(@ids, run, @max_unit) and low <= run.start and run.end <= high { @found.has(run) }
+  claim every streak: Streak {
+    if is_streak(@ids, streak, @max_unit) and low <= streak.start and streak.end <= high {
+      @found.has(streak)
+    }
   }
 
   decreases max(high - low - 1, 0).bit_width()
 
   if high - low < 2 { return }
   middle = low + (high - low) / 2
-  @add_runs_across(low, middle, high)
-  @add_runs_within(low, middle)
-  @add_runs_within(middle, high)
+  @add_streaks_across(low, middle, high)
+  @add_streaks_within(low, middle)
+  @add_streaks_within(middle, high)
 }
 
-// Adds the runs within `low..high` that have ids on both sides of `middle`. Each has a whole unit
-// that starts or ends there, so it's found by how far the ids match, ahead and behind, at `middle`
-// and one unit away from it.
-fn Search.add_runs_across(edit self, low: Size, middle: Size, high: Size) {
+// Adds the streaks within `low..high` that have ids on both sides of `middle`. Each has a whole
+// unit that starts or ends there, so it's found by how far the ids match, ahead and behind, at
+// `middle` and one unit away from it.
+fn Search.add_streaks_across(edit self, low: Size, middle: Size, high: Size) {
   proved require low < middle < high <= @ids.size
-  claim every run: Run {
-    if is_run(@ids, run, @max_unit) and low <= run.start < middle < run.end <= high {
-      @found.has(run)
+  claim every streak: Streak {
+    if is_streak(@ids, streak, @max_unit) and low <= streak.start < middle < streak.end <= high {
+      @found.has(streak)
     }
   }
 
@@ -70,8 +72,8 @@ fn Search.add_runs_across(edit self, low: Size, middle: Size, high: Size) {
   behind_right = behind.matches_in(@reversed[size - middle - right_reach..size - low], right_reach)
 
   for unit in 1..=right_reach {
-    invariant every wanted: Run {
-      if is_run(@ids, wanted, unit - 1)
+    invariant every wanted: Streak {
+      if is_streak(@ids, wanted, unit - 1)
           and low <= wanted.start < middle
           and middle + wanted.unit <= wanted.end <= high {
         @found.has(wanted)
@@ -79,7 +81,7 @@ fn Search.add_runs_across(edit self, low: Size, middle: Size, high: Size) {
     }
 
     start = middle - behind_right[right_reach - unit]
-    run = Run { start, end: middle + unit + ahead.overlaps[unit], unit }
+    streak = Streak { start, end: middle + unit + ahead.overlaps[unit], unit }
     proof match_behind(
       @ids,
       @reversed,
@@ -90,17 +92,17 @@ fn Search.add_runs_across(edit self, low: Size, middle: Size, high: Size) {
       middle - start,
     )
 
-    // Together, the two matches say that the run repeats and can't be made longer.
-    prove is_stretch(@ids, run, low, high)
+    // Together, the two matches say that the streak repeats and can't be made longer.
+    prove is_stretch(@ids, streak, low, high)
 
-    // No other run of this unit can cover the unit after the middle, so none is missed.
-    proof stretch_is_the_only_run(@ids, run, low, high, middle)
-    if start < middle and is_whole_run(@ids, run) { @found.push(run) }
+    // No other streak of this unit can cover the unit after the middle, so none is missed.
+    proof stretch_is_the_only_streak(@ids, streak, low, high, middle)
+    if start < middle and is_whole_streak(@ids, streak) { @found.push(streak) }
   }
 
   for unit in 1..=left_reach {
-    invariant every wanted: Run {
-      if is_run(@ids, wanted, @max_unit)
+    invariant every wanted: Streak {
+      if is_streak(@ids, wanted, @max_unit)
           and low <= wanted.start < middle < wanted.end <= high
           and (wanted.unit < unit or middle + wanted.unit <= wanted.end) {
         @found.has(wanted)
@@ -108,24 +110,24 @@ fn Search.add_runs_across(edit self, low: Size, middle: Size, high: Size) {
     }
 
     end = middle + ahead_of_left[left_reach - unit]
-    run = Run { start: middle - unit - behind.overlaps[unit], end, unit }
+    streak = Streak { start: middle - unit - behind.overlaps[unit], end, unit }
     proof match_ahead(@ids, middle, high, middle - left_reach, left_reach - unit, end - middle)
     proof match_behind(@ids, @reversed, low, middle, middle, unit, behind.overlaps[unit])
 
     // Likewise for the unit before the middle.
-    proof stretch_is_the_only_run(@ids, run, low, high, middle - unit)
+    proof stretch_is_the_only_streak(@ids, streak, low, high, middle - unit)
 
     // One that also has a whole unit after the middle was added above.
-    if middle < end < middle + unit and is_whole_run(@ids, run) { @found.push(run) }
+    if middle < end < middle + unit and is_whole_streak(@ids, streak) { @found.push(streak) }
   }
 }
 
-// Whether a run repeats, and stops at both ends. One that goes on beyond the part being searched
+// Whether a streak repeats, and stops at both ends. One that goes on beyond the part being searched
 // crosses the middle of a larger part, and is found there.
-fn is_whole_run(ids: [Size], run: Run) -> Bool {
-  run.end - run.start >= 2 * run.unit
-    and (run.start == 0 or ids[run.start - 1] != ids[run.start - 1 + run.unit])
-    and (run.end == ids.size or ids[run.end] != ids[run.end - run.unit])
+fn is_whole_streak(ids: [Size], streak: Streak) -> Bool {
+  streak.end - streak.start >= 2 * streak.unit
+    and (streak.start == 0 or ids[streak.start - 1] != ids[streak.start - 1 + streak.unit])
+    and (streak.end == ids.size or ids[streak.end] != ids[streak.end - streak.unit])
 }
 
 // Some ids, prepared for the Z algorithm. `overlaps[shift]` is the length of the prefix that `ids`
@@ -177,17 +179,19 @@ fn Match.advance(edit self, pattern: [Size], overlaps: [Size], text: [Size], at:
 
 // The claims above are written in terms of these definitions.
 
-// Whether a run has the period of its unit, and can't be made longer within `low..high`.
-pub spec fn is_stretch(ids: [Size], run: Run, low: Int, high: Int) -> Bool {
-  0 <= low <= run.start
-    and run.start + run.unit <= run.end <= high <= ids.size
-    and has_period(ids, run.start, run.end, run.unit)
-    and (run.start == low or ids[run.start - 1] != ids[run.start - 1 + run.unit])
-    and (run.end == high or ids[run.end] != ids[run.end - run.unit])
+// Whether a streak has the period of its unit, and can't be made longer within `low..high`.
+pub spec fn is_stretch(ids: [Size], streak: Streak, low: Int, high: Int) -> Bool {
+  0 <= low <= streak.start
+    and streak.start + streak.unit <= streak.end <= high <= ids.size
+    and has_period(ids, streak.start, streak.end, streak.unit)
+    and (streak.start == low or ids[streak.start - 1] != ids[streak.start - 1 + streak.unit])
+    and (streak.end == high or ids[streak.end] != ids[streak.end - streak.unit])
 }
 
-pub spec fn is_run(ids: [Size], run: Run, max_unit: Int) -> Bool {
-  is_stretch(ids, run, 0, ids.size) and run.end - run.start >= 2 * run.unit and run.unit <= max_unit
+pub spec fn is_streak(ids: [Size], streak: Streak, max_unit: Int) -> Bool {
+  is_stretch(ids, streak, 0, ids.size)
+    and streak.end - streak.start >= 2 * streak.unit
+    and streak.unit <= max_unit
 }
 
 spec fn is_reverse(reversed: [Size], ids: [Size]) -> Bool {
