@@ -1,4 +1,11 @@
 // The package's rules, in terms of a caller's items and keys. Users can't import this file.
+// README.md names the claim behind each of its promises. Those that are here come in this order:
+// 1. Exact folding.
+// 2. Any exact outline.
+// 3. Loose folding.
+// 4. Any loose outline.
+// 5. Views.
+// 6. Rendering.
 
 part proofs/proved
 
@@ -13,6 +20,8 @@ import ./rules { Limits, Repeat }
 
 // `fold` is generic, so it's proved for an item that can have any key and any importance.
 pub data Item { key: Text, is_important: Bool }
+
+// 1. Exact folding.
 
 pub fn fold_items(items: [Item], max_block: Limit, min_count: Limit) -> Outline {
   // It always returns, unless the stack runs out. Each level of recursion halves the items, as
@@ -70,7 +79,67 @@ pub fn fold_items(items: [Item], max_block: Limit, min_count: Limit) -> Outline 
   fold(items, item => item.key, max_block, min_count, item => item.is_important)
 }
 
-// The next three hold of any outline, however it was made.
+pub data HasNoKey {}
+
+// The key of an important item is never asked for, so a `key` that fails on one does no harm.
+pub fn fold_with_partial_key(items: [Item], max_block: Limit, min_count: Limit) -> Outline
+    fails HasNoKey {
+  claim never fails
+
+  fold(items, ordinary_key, max_block, min_count, item => item.is_important)
+}
+
+fn ordinary_key(item: Item) -> Text {
+  if item.is_important { fail HasNoKey {} }
+  item.key
+}
+
+// Whether the `size` items from `start` have the same `unit` keys over and over.
+spec fn keys_repeat(items: [Item], start: Size, size: Int, unit: Int) -> Bool {
+  unit >= 1
+    and start + size <= items.size
+    and every at in start + unit..start + size { items[at].key == items[at - unit].key }
+}
+
+// Whether each repeat in `start..end` that could be folded shares an item with one of these
+// entries that's a block and saves more lines, or saves as many and starts no later. A repeat that
+// was folded is its own such block.
+spec fn folds_best_first(
+  entries: [Entry],
+  items: [Item],
+  start: Int,
+  end: Int,
+  limits: Limits,
+) -> Bool {
+  every repeat: Repeat {
+    if start <= repeat.start
+        and repeat.start + repeat.unit * repeat.count <= end
+        and could_be_folded(items, repeat, limits) {
+      any entry in entries { entry is :block(block) and displaces(block, repeat) }
+    }
+  }
+}
+
+spec fn could_be_folded(items: [Item], repeat: Repeat, limits: Limits) -> Bool {
+  size = repeat.unit * repeat.count
+  keys_repeat(items, repeat.start, size, repeat.unit)
+    and (every at in repeat.start..repeat.start + size { not items[at].is_important })
+    and repeat.unit <= limits.max_block
+    and repeat.count >= limits.min_count
+    and lines_saved(repeat.unit, repeat.count) >= 1
+}
+
+spec fn displaces(block: Block, repeat: Repeat) -> Bool {
+  lead = lines_saved(block.unit, block.count) - lines_saved(repeat.unit, repeat.count)
+  block.start < repeat.start + repeat.unit * repeat.count
+    and repeat.start < block.start + block.unit * block.count
+    and (lead > 0 or (lead == 0 and block.start <= repeat.start))
+}
+
+spec fn lines_saved(unit: Int, count: Int) -> Int { unit * count - (1 + unit) }
+
+// 2. Any exact outline, however it was made.
+
 pub fn expand_outline(folded: Outline) -> List<Size> {
   claim terminates
   claim never panics except ["deep recursion"]
@@ -134,6 +203,8 @@ pub fn open_down_to(folded: Outline, position: Size) -> Entry {
   }
 }
 
+// 3. Loose folding.
+
 // These hold because `fold_loosely` checks its answer, and would panic at a wrong one. Its own
 // claim, that it never has more lines than `fold`, is proved for these items too.
 pub fn fold_items_loosely(items: [Item], max_block: Limit, min_count: Limit) -> LooseOutline {
@@ -182,7 +253,42 @@ pub fn fold_items_loosely(items: [Item], max_block: Limit, min_count: Limit) -> 
   folded
 }
 
-// The next three hold of any loose outline, however it was made.
+spec fn are_worth_having(entries: [LooseEntry], items: [Item], min_count: Int) -> Bool {
+  every entry in entries {
+    if entry is :block(block) {
+      block.round_count() >= max(min_count, 2)
+        and 1 + spec_loose_lines(block.body) < block.runs.sum(run => run.end - run.start)
+        and (every unit in 1..block.body.size {
+          block.body.size % unit != 0
+            or not read_alike(block.body[..block.body.size - unit], block.body[unit..], items)
+        })
+        and are_worth_having(block.body, items, min_count)
+    }
+  }
+}
+
+// Whether two lists of lines have the same keys, counts and ranges, and no important item.
+spec fn read_alike(these: [LooseEntry], those: [LooseEntry], items: [Item]) -> Bool {
+  these.size == those.size and every i, entry in these {
+    match entry {
+      :item(at) => those[i] is :item(other) and are_alike(items, at, other)
+      :block(block) => those[i] is :block(other)
+        and block.low == other.low
+        and block.high == other.high
+        and read_alike(block.body, other.body, items)
+    }
+  }
+}
+
+spec fn are_alike(items: [Item], a: Size, b: Size) -> Bool {
+  max(a, b) < items.size
+    and items[a].key == items[b].key
+    and not items[a].is_important
+    and not items[b].is_important
+}
+
+// 4. Any loose outline, however it was made.
+
 pub fn expand_loose_outline(folded: LooseOutline) -> List<Size> {
   claim terminates
   claim never panics except ["deep recursion"]
@@ -274,6 +380,8 @@ fn round_with(block: LooseBlock, position: Size) -> Size {
   panic("no round has the position")
 }
 
+// 5. Views.
+
 // A view opens to views of what its block opens to. views.stet claims that an outline starts with
 // views of its entries, and that a view gives each of its entry's facts.
 pub fn open_view(viewed: BlockView, block: LooseBlock, index: Size) -> List<EntryView> {
@@ -293,15 +401,7 @@ pub fn read_views(folded: LooseOutline, viewed: BlockView, index: Size) {
   if index < viewed.round_count() { _ = viewed.round(index) }
 }
 
-pub data HasNoKey {}
-
-// The key of an important item is never asked for, so a `key` that fails on one does no harm.
-pub fn fold_with_partial_key(items: [Item], max_block: Limit, min_count: Limit) -> Outline
-    fails HasNoKey {
-  claim never fails
-
-  fold(items, ordinary_key, max_block, min_count, item => item.is_important)
-}
+// 6. Rendering.
 
 // Neither kind of outline panics as it's rendered, with no margin or with one that's allowed. A
 // caller's own proof that it doesn't panic may rest on this.
@@ -313,87 +413,4 @@ pub fn render_both(exact: Outline, loose: LooseOutline, label: Str, margin: Str)
   _ = loose.render(_ => label)
   _ = exact.render(_ => label, margin)
   _ = loose.render(_ => label, margin)
-}
-
-fn ordinary_key(item: Item) -> Text {
-  if item.is_important { fail HasNoKey {} }
-  item.key
-}
-
-// Whether the `size` items from `start` have the same `unit` keys over and over.
-spec fn keys_repeat(items: [Item], start: Size, size: Int, unit: Int) -> Bool {
-  unit >= 1
-    and start + size <= items.size
-    and every at in start + unit..start + size { items[at].key == items[at - unit].key }
-}
-
-// Whether each repeat in `start..end` that could be folded shares an item with one of these
-// entries that's a block and saves more lines, or saves as many and starts no later. A repeat that
-// was folded is its own such block.
-spec fn folds_best_first(
-  entries: [Entry],
-  items: [Item],
-  start: Int,
-  end: Int,
-  limits: Limits,
-) -> Bool {
-  every repeat: Repeat {
-    if start <= repeat.start
-        and repeat.start + repeat.unit * repeat.count <= end
-        and could_be_folded(items, repeat, limits) {
-      any entry in entries { entry is :block(block) and displaces(block, repeat) }
-    }
-  }
-}
-
-spec fn could_be_folded(items: [Item], repeat: Repeat, limits: Limits) -> Bool {
-  size = repeat.unit * repeat.count
-  keys_repeat(items, repeat.start, size, repeat.unit)
-    and (every at in repeat.start..repeat.start + size { not items[at].is_important })
-    and repeat.unit <= limits.max_block
-    and repeat.count >= limits.min_count
-    and lines_saved(repeat.unit, repeat.count) >= 1
-}
-
-spec fn displaces(block: Block, repeat: Repeat) -> Bool {
-  lead = lines_saved(block.unit, block.count) - lines_saved(repeat.unit, repeat.count)
-  block.start < repeat.start + repeat.unit * repeat.count
-    and repeat.start < block.start + block.unit * block.count
-    and (lead > 0 or (lead == 0 and block.start <= repeat.start))
-}
-
-spec fn lines_saved(unit: Int, count: Int) -> Int { unit * count - (1 + unit) }
-
-spec fn are_worth_having(entries: [LooseEntry], items: [Item], min_count: Int) -> Bool {
-  every entry in entries {
-    if entry is :block(block) {
-      block.round_count() >= max(min_count, 2)
-        and 1 + spec_loose_lines(block.body) < block.runs.sum(run => run.end - run.start)
-        and (every unit in 1..block.body.size {
-          block.body.size % unit != 0
-            or not read_alike(block.body[..block.body.size - unit], block.body[unit..], items)
-        })
-        and are_worth_having(block.body, items, min_count)
-    }
-  }
-}
-
-// Whether two lists of lines have the same keys, counts and ranges, and no important item.
-spec fn read_alike(these: [LooseEntry], those: [LooseEntry], items: [Item]) -> Bool {
-  these.size == those.size and every i, entry in these {
-    match entry {
-      :item(at) => those[i] is :item(other) and are_alike(items, at, other)
-      :block(block) => those[i] is :block(other)
-        and block.low == other.low
-        and block.high == other.high
-        and read_alike(block.body, other.body, items)
-    }
-  }
-}
-
-spec fn are_alike(items: [Item], a: Size, b: Size) -> Bool {
-  max(a, b) < items.size
-    and items[a].key == items[b].key
-    and not items[a].is_important
-    and not items[b].is_important
 }
