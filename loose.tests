@@ -4,14 +4,15 @@ import tasks
 import ./loose_model { Line, plain_loose_outline }
 import ./model { is_repetition }
 import ./refold { EntryView, Limit, LooseBlock, LooseEntry, fold, fold_loosely }
-import ./samples { Steps, all_words, grown_word, looping_word }
+import ./reading { read_back }
+import ./samples {
+  SmallLimit, Steps, all_words, fibonacci_word, grown_word, is_capital, looping_word,
+}
 
 // Each letter is an item. A capital is important, and has the same key as its small letter.
 fn fold_word(word: Str, max_block: Limit = 20, min_count: Limit = 2) -> LooseOutline {
   fold_loosely(word.bytes, letter => letter.lower_ascii(), max_block, min_count, is_capital)
 }
-
-fn is_capital(letter: u8) -> Bool { letter is 'A'..='Z' }
 
 // Writes entries as in `3(c1-3(w)t)`.
 fn written(word: Str, entries: [LooseEntry]) -> Text {
@@ -326,36 +327,11 @@ fn blocks_in(entries: [LooseEntry]) -> List<LooseBlock> {
   })
 }
 
-// Reads a rendered outline, and writes it as `written` does.
-fn read_back(lines: [Str]) -> Text {
-  var text = "", at = 0
-  while at < lines.size {
-    line = lines[at]
-    at += 1
-    var body = List<Str>()
-    while lines.get(at)?.strip_prefix("| ") is some(inner) {
-      body.push(inner)
-      at += 1
-    }
-
-    if line.strip_suffix(" times:") is some(count) {
-      text.add("{count.replace(" to ", "-")}({read_back(body)})")
-    } else {
-      expect body.is_empty()
-      text.add(line)
-    }
-  }
-
-  text
-}
-
 test "every short word folds as the model says" {
   (letters, size) = each(("ab", 11), ("abc", 7), ("abA", 7))
   (max_block, min_count) = each((99, 2), (99, 3), (2, 0))
   for word in all_words(letters, size) { expect_like_model(word, max_block, min_count) }
 }
-
-type SmallLimit = Int where 0 <= it <= 5
 
 test "a long word folds as the model says" (steps: Steps, max_block: u8, min_count: SmallLimit) {
   expect_like_model(grown_word(steps), max_block, min_count)
@@ -380,7 +356,5 @@ test "such blocks fold as the model says inside another" (counts: [SmallLimit; 6
 }
 
 test "a Fibonacci word, whose repeats overlap at every scale, folds as the model says" {
-  var shorter = "a", word = "ab"
-  while word.size < 200 { word = word + replace(edit shorter, word) }
-  expect_like_model(word, each(3, 20, 999), each(2, 3))
+  expect_like_model(fibonacci_word(200), each(3, 20, 999), each(2, 3))
 }

@@ -1,15 +1,12 @@
 import sim
 import tasks
 import ./model { is_repetition, plain_outline }
-import ./samples { Steps, all_words, grown_word }
-
-type SmallLimit = Int where 0 <= it <= 5
+import ./reading { read_out }
+import ./samples { SmallLimit, Steps, all_words, fibonacci_word, grown_word, is_capital }
 
 fn fold_word(word: Str, max_block: Limit = 99, min_count: Limit = 2) -> Outline {
   fold(word.bytes, letter => letter.lower_ascii(), max_block, min_count, is_capital)
 }
-
-fn is_capital(letter: u8) -> Bool { letter is 'A'..='Z' }
 
 // Writes entries as the model does.
 fn written(word: Str, entries: [Entry]) -> Text {
@@ -189,34 +186,6 @@ fn opened(entries: [Entry]) -> List<Size> {
   positions
 }
 
-// Reads a rendered outline as a person would. Lines behind a bar are a block, which is said as
-// often as the line above it tells. A backslash is dropped where it keeps a bar from being a
-// margin.
-fn read_out(lines: [Str]) -> List<Text> {
-  var said = List<Text>(), at = 0
-  while at < lines.size {
-    line = lines[at]
-    expect not line.starts_with("|")
-    at += 1
-    var body = List<Str>()
-    while lines.get(at)?.strip_prefix("| ") is some(inner) {
-      body.push(inner)
-      at += 1
-    }
-
-    if body.is_empty() {
-      (before, after_bar) = line.cut('|')
-      is_escaped = after_bar is not none and before.bytes.all(byte => byte == '\\')
-      said.push(if is_escaped { line[1..] } else { line })
-    } else {
-      count = line.strip_suffix(" times:")?.to_int() else panic("a block has no count")
-      for _ in 0..count { said.append(read_out(body)) }
-    }
-  }
-
-  said
-}
-
 fn blocks_in(entries: [Entry]) -> List<Block> {
   var blocks = List<Block>()
   for entry in entries {
@@ -252,9 +221,7 @@ test "a long word folds as the model says" (steps: Steps, max_block: u8, min_cou
 }
 
 test "a Fibonacci word, whose repeats overlap at every scale, folds as the model says" {
-  var shorter = "a", word = "ab"
-  while word.size < 300 { word = word + replace(edit shorter, word) }
-  expect_like_model(word, each(3, 20, 999), each(2, 3))
+  expect_like_model(fibonacci_word(300), each(3, 20, 999), each(2, 3))
 }
 
 test "an outline is rendered with a margin for each block" {

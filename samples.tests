@@ -2,6 +2,11 @@
 
 import random { Rng }
 
+pub type SmallLimit = Int where 0 <= it <= 5
+
+// In a word, each letter is an item, and a capital is important.
+pub fn is_capital(letter: u8) -> Bool { letter is 'A'..='Z' }
+
 // One id for each letter.
 pub fn ids_of(letters: Str) -> List<Size> { letters.bytes.map(letter => Size(letter)) }
 
@@ -13,6 +18,12 @@ pub fn all_words(letters: Str, size: Size) -> List<Text> {
   }
 
   words
+}
+
+pub fn fibonacci_word(min_size: Size) -> Text {
+  var shorter = "a", word = "ab"
+  while word.size < min_size { word = word + replace(edit shorter, word) }
+  word
 }
 
 // Random letters seldom repeat, so a generated word is grown by steps that repeat its end.
