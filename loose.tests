@@ -1,3 +1,5 @@
+// Loose folding and its views. refold.tests has the keys and the limits.
+
 import random
 import sim
 import tasks
@@ -186,41 +188,6 @@ test "the copies in such a block have their inner blocks merged, if their ranges
     == [(2, 1), (11, 3), (22, 2), (32, 1), (41, 3), (52, 3)]
   expect folded(stuttering([1, 3, 2, 2, 3, 3]), 20, 3) == "3(bc1-3(a)cababcbc2-3(a)cababc)b"
   expect folded(stuttering([1, 2, 2, 1, 3, 2]), 20, 3) == "3(bc1-3(a)cababcbc1-2(a)cababc)b"
-}
-
-test "the limits may be as large as an Int" {
-  expect folded("cwwwtcwt", Int.max_value()) == "2(c1-3(w)t)"
-  expect folded("cwwwtcwt", Int.max_value(), Int.max_value()) == "cwwwtcwt"
-}
-
-test "a negative limit panics" {
-  sim.allow_panics(1)
-  (max_block, min_count) = each((-1, 2), (9, -1))
-  expect tasks.isolated(
-    () => fold_loosely([1, 1, 1], n => n, max_block, min_count).size
-  ) fails tasks.StopReport { reason: :panic, .. }
-}
-
-data NotANumber {}
-
-test "a key's failure reaches the caller" {
-  expect fold_loosely(
-    ["1", "x"],
-    text => text.to_int() else fail NotANumber {},
-    4,
-  ) fails NotANumber {}
-}
-
-test "the key is asked for once for each ordinary item, and never for an important one" {
-  for word in all_words("abA", each(0..=5)) {
-    var asked = List<u8>()
-    _ = fold_loosely(word.bytes, letter => {
-      asked.push(letter)
-      letter
-    }, 9, 2, is_capital)
-
-    expect asked == word.bytes.filter(letter => letter != 'A')
-  }
 }
 
 // The entries with all that each stands for, as the model has them.

@@ -1,111 +1,37 @@
+// What `fold` and `fold_loosely` share: their keys and their limits. outline.tests and loose.tests
+// have what each one folds, and tests/ has rendering.
+
 import sim
 import tasks
-import ./model { is_repetition, plain_outline }
-import ./reading { read_out }
-import ./samples { SmallLimit, Steps, all_words, fibonacci_word, grown_word, is_capital }
+import ./samples { Folding, Steps, all_words, grown_word, is_capital }
 
-fn fold_word(word: Str, max_block: Limit = 99, min_count: Limit = 2) -> Outline {
-  fold(word.bytes, letter => letter.lower_ascii(), max_block, min_count, is_capital)
-}
+type Folded = exact(Outline) | loose(LooseOutline)
 
-// Writes entries as the model does.
-fn written(word: Str, entries: [Entry]) -> Text {
-  var text = ""
-  for entry in entries {
-    match entry {
-      :item(at) => text.add(word[at..at + 1])
-      :block(block) => text.add("{block.count}({written(word, block.body)})")
-    }
+fn fold_by<T, K: Key + Copy, E>(
+  folding: Folding,
+  items: [T],
+  key: fn(T) -> K fails E,
+  max_block: Limit,
+  is_important: fn(T) -> Bool = is_never_important,
+) -> Folded fails E {
+  match folding {
+    :exact => :exact(fold(items, key, max_block, 2, is_important))
+    :loose => :loose(fold_loosely(items, key, max_block, 2, is_important))
   }
-
-  text
 }
 
-fn folded(word: Str, max_block: Limit = 99, min_count: Limit = 2) -> Text {
-  written(word, fold_word(word, max_block, min_count).entries)
-}
-
-test folded {
-  "", 9, 2                   => ""
-  "a", 9, 2                  => "a"
-  "xabcabcabcy", 9, 2        => "x3(abc)y"
-  "abcabcab", 9, 2           => "2(abc)ab"
-  "aaabaaab", 9, 2           => "2(3(a)b)"
-  "aaabaaabcaaabaaabc", 9, 2 => "2(2(3(a)b)c)"
-  "aaabaaabcaaabaaabc", 8, 2 => "2(3(a)b)c2(3(a)b)c"
-  "aaabaaabcaaabaaabc", 9, 3 => "3(a)b3(a)bc3(a)b3(a)bc"
-  "ababcababcababc", 9, 3    => "3(ababc)"
-  "aaaa", 0, 2               => "aaaa"
-  "abcdabab", 9, 0           => "abcd2(ab)"
-}
-
-test "the best repeat is folded even if it spoils better ones, so a larger limit can cost lines" {
-  word = "bbbaabaaaa"
-  expect (folded(word, 20), lines_in(fold_word(word, 20).entries)) == ("bb2(baa)aa", 8)
-  expect (folded(word, 2), lines_in(fold_word(word, 2).entries)) == ("3(b)aab4(a)", 7)
-}
-
-test "an important item is never in a block" {
-  expect folded("AAAA") == "AAAA"
-  expect folded("AbAbAb") == "AbAbAb"
-  expect folded("Aaaa") == "A3(a)"
-  expect folded("aaaA") == "3(a)A"
-  expect folded("abababAbabab") == "3(ab)A2(ba)b"
-  expect folded("aaaBaaaB") == "3(a)B3(a)B"
-}
-
-test "the limits may be as large as an Int" {
-  expect folded("abab", Int.max_value()) == "2(ab)"
-  expect folded("abab", Int.max_value(), Int.max_value()) == "abab"
-}
-
-test "a negative limit panics" {
-  sim.allow_panics(1)
-  (max_block, min_count) = each((-1, 2), (9, -1))
-  expect tasks.isolated(
-    () => fold([1, 1, 1], n => n, max_block, min_count).size
-  ) fails tasks.StopReport { reason: :panic, .. }
-}
-
-test "a block is tied to its original positions" {
-  [:item(0), :block(outer), :item(11)] = fold_word("xbaaacbaaacy").entries else panic("no block")
-  expect (outer.start, outer.unit, outer.count, outer.end()) == (1, 5, 2, 11)
-  [:item(1), :block(inner), :item(5)] = outer.body else panic("no inner block")
-  expect (inner.start, inner.unit, inner.count, inner.end()) == (2, 1, 3, 5)
-  expect inner.body == [:item(2)]
-}
-
-test "a line leads to each item that it stands for" {
-  result = fold_word("xbaaacbaaacy")
-  expect result.entries.map(entry => (entry.start(), entry.end())) == [(0, 1), (1, 11), (11, 12)]
-  expect result.positions_of(0) == [0]
-  expect result.positions_of(1) == [1, 6]
-  expect result.positions_of(each(2, 4, 8)) == [2, 3, 4, 7, 8, 9]
-  expect result.positions_of(11) == [11]
-}
-
-test "a repetition can be opened, and so can the blocks inside it" {
-  [_, :block(outer), _] = fold_word("xbaaacbaaacy").entries else panic("no block")
-  expect outer.repetition(0) == outer.body
-  [:item(6), :block(inner), :item(10)] = outer.repetition(1) else panic("not the second one")
-  expect inner.repetition(2) == [:item(9)]
-}
-
-test "a position or a repetition that isn't there panics" {
-  sim.allow_panics(2)
-  result = fold_word("aaab")
-  [:block(block), _] = result.entries else panic("no block")
-  expect tasks.isolated(() => result.positions_of(4)) fails tasks.StopReport { reason: :panic, .. }
-  expect tasks.isolated(() => block.repetition(3).size) fails tasks.StopReport {
-    reason: :panic,
-    ..,
+fn Folded.expand(self) -> List<Size> {
+  match self {
+    :exact(folded) => folded.expand()
+    :loose(folded) => folded.expand()
   }
 }
 
 test "a key can leave out a timestamp" {
+  folding = each(Folding.all)
   lines = ["01 start", "02 ping", "03 pong", "04 ping", "05 pong", "06 stop"]
-  expect fold(lines, line => line[3..], 4).expand() == [0, 1, 2, 1, 2, 5]
-  expect fold(lines, line => line, 4).expand() == [0, 1, 2, 3, 4, 5]
+  expect fold_by(folding, lines, line => line[3..], 4).expand() == [0, 1, 2, 1, 2, 5]
+  expect fold_by(folding, lines, line => line, 4).expand() == [0, 1, 2, 3, 4, 5]
 }
 
 data Call { name: Str, depth: Int }
@@ -113,29 +39,36 @@ data Call { name: Str, depth: Int }
 test "the outline is the same whatever type the keys have" (steps: Steps) {
   word = grown_word(steps)
   letters = List.filled_by(word.size, at => word[at..at + 1])
-  expected = fold(letters, letter => "{letter}", word.size)
-  expect fold(letters, letter => letter.bytes, word.size) == expected
-  expect fold(
-    letters,
-    letter => (letter == "a", letter.strip_prefix("b"), letter == "c"),
-    word.size,
-  ) == expected
-  expect fold(letters, letter => Call { name: letter, depth: 1 }, word.size) == expected
+  for folding in Folding.all {
+    expected = fold_by(folding, letters, letter => "{letter}", word.size)
+    expect fold_by(folding, letters, letter => letter.bytes, word.size) == expected
+    expect fold_by(
+      folding,
+      letters,
+      letter => (letter == "a", letter.strip_prefix("b"), letter == "c"),
+      word.size,
+    ) == expected
+    expect fold_by(folding, letters, letter => Call { name: letter, depth: 1 }, word.size)
+      == expected
+  }
 }
 
 data NotANumber {}
 
+fn number_in(text: Str) -> Int { text.to_int() else fail NotANumber {} }
+
 test "a key's failure reaches the caller" {
-  expect fold(["1", "x"], text => text.to_int() else fail NotANumber {}, 4) fails NotANumber {}
+  expect fold_by(each(Folding.all), ["1", "x"], text => number_in(text), 4) fails NotANumber {}
 }
 
 test "the key is asked for once for each ordinary item, and never for an important one" {
+  folding = each(Folding.all)
   for word in all_words("abA", each(0..=5)) {
     var asked = List<u8>()
-    _ = fold(word.bytes, letter => {
+    _ = fold_by(folding, word.bytes, letter => {
       asked.push(letter)
       letter
-    }, 9, 2, is_capital)
+    }, 9, is_capital)
 
     expect asked == word.bytes.filter(letter => letter != 'A')
   }
@@ -143,126 +76,28 @@ test "the key is asked for once for each ordinary item, and never for an importa
 
 test "an important item needn't have a key" {
   lines = ["7", "7", "7", "oops", "7"]
-  result = fold(lines, line => line.to_int() else fail NotANumber {}, 4, 2, line => line == "oops")
+  result = fold_by(each(Folding.all), lines, line => number_in(line), 4, line => line == "oops")
   expect result.expand() == [0, 0, 0, 3, 4]
 }
 
-// Checks the rules one by one, with no help from the model's search.
-fn expect_rules(word: Str, max_block: Limit, min_count: Limit) {
-  result = fold_word(word, max_block, min_count)
-  expect result.size == word.size
-  expect result.expand().map(at => word[at].lower_ascii()) == word.lower_ascii().bytes
-  expect_all_reachable(result)
-  expect read_out(result.render(at => word[at..at + 1]).lines()).join("") == word
-  for block in blocks_in(result.entries) {
-    expect block.count >= min_count and block.unit <= max_block
-    expect 1 + lines_in(block.body) < block.count * lines_in(block.body)
-    expect not is_repetition(word[block.start..block.start + block.unit])
-    expect not word.bytes[block.start..block.end()].any(is_capital)
-  }
+test "the limits may be as large as an Int" {
+  most = Int.max_value()
+  pairs = ["a", "b", "a", "b"]
+  expect fold(pairs, item => item, most).render(at => pairs[at]) == "2 times:\n| a\n| b\n"
+  expect fold(pairs, item => item, most, most).render(at => pairs[at]).lines() == pairs
+
+  waits = ["c", "w", "w", "w", "t", "c", "w", "t"]
+  expect fold_loosely(waits, item => item, most).render(at => waits[at])
+    == "2 times:\n| c\n| 1 to 3 times:\n| | w\n| t\n"
+  expect fold_loosely(waits, item => item, most, most).render(at => waits[at]).lines() == waits
 }
 
-fn expect_all_reachable(result: Outline) {
-  everything = List.filled_by(result.size, at => Size(at))
-  expect opened(result.entries) == everything
-  shown = result.expand()
-  for at in everything {
-    expect result.positions_of(at) == everything.filter(other => shown[other] == shown[at])
-  }
-}
-
-// The positions that a user gets to by opening every fold.
-fn opened(entries: [Entry]) -> List<Size> {
-  var positions = List<Size>()
-  for entry in entries {
-    match entry {
-      :item(at) => positions.push(at)
-      :block(block) => for index in 0..block.count {
-        positions.append(opened(block.repetition(index)))
-      }
-    }
-  }
-
-  positions
-}
-
-fn blocks_in(entries: [Entry]) -> List<Block> {
-  var blocks = List<Block>()
-  for entry in entries {
-    if entry is :block(block) {
-      blocks.push(block)
-      blocks.append(blocks_in(block.body))
-    }
-  }
-
-  blocks
-}
-
-fn lines_in(entries: [Entry]) -> Int {
-  entries.sum(entry => if entry is :block(block) { 1 + lines_in(block.body) } else { 1 })
-}
-
-fn expect_like_model(word: Str, max_block: Limit, min_count: Limit) {
-  expect (word, folded(word, max_block, min_count))
-    == (word, plain_outline(word, max_block, min_count))
-  expect_rules(word, max_block, min_count)
-}
-
-test "every short word folds as the model says" {
-  (letters, size) = each(("ab", 7), ("ab", 12), ("abc", 7), ("abA", 7))
-  (max_block, min_count) = each((99, 2), (99, 3), (2, 2))
-  for word in all_words(letters, size) { expect_like_model(word, max_block, min_count) }
-}
-
-test "a long word folds as the model says" (steps: Steps, max_block: u8, min_count: SmallLimit) {
-  word = grown_word(steps)
-  expect_like_model(word, max_block, min_count)
-  expect_like_model(word, word.size, 2)
-}
-
-test "a Fibonacci word, whose repeats overlap at every scale, folds as the model says" {
-  expect_like_model(fibonacci_word(300), each(3, 20, 999), each(2, 3))
-}
-
-test "an outline is rendered with a margin for each block" {
-  word = "xbaaacbaaacy"
-  expect fold_word(word).render(at => "{word[at..at + 1]}{at}")
-    == "x0\n2 times:\n| b1\n| 3 times:\n| | a2\n| c5\ny11\n"
-  expect fold_word("").render(_ => "unused") == ""
-}
-
-test "a label keeps its margin, however many lines it has" {
-  result = fold_word("aaa")
-  expect result.render(_ => "") == "3 times:\n| \n"
-  expect result.render(_ => "one\n") == "3 times:\n| one\n"
-  expect result.render(_ => "one\ntwo") == "3 times:\n| one\n| two\n"
-}
-
-test "an important line that begins with a bar isn't shown in the fold above it" {
-  log = ["retry", "retry", "retry", "| ValueError: disk full"]
-  result = fold(log, line => line, 9, is_important: line => line.contains("Error"))
-  expect result.render(at => log[at]) == "3 times:\n| retry\n\\| ValueError: disk full\n"
-}
-
-// What a label's lines are made of: all that `render` writes itself, and something that it doesn't.
-table Piece | text: Str {
-  bar       | "|"
-  margin    | "| "
-  space     | " "
-  backslash | "\\"
-  count     | "2 times:"
-  letter    | "x"
-}
-
-type Line = List<Piece> where it.size <= 3
-type Label = List<Line> where 1 <= it.size <= 3
-
-test "an outline reads back, whatever its labels say" (steps: Steps, labels: [Label; 3]) {
-  word = grown_word(steps)
-  lines_at = word.lower_ascii().bytes.map(letter => {
-    labels[letter - 'a'].map(line => line.map(piece => piece.text).join(""))
-  })
-
-  text = fold_word(word).render(at => lines_at[at].join("\n") + "\n")
-  expect read_out(text.lines()) == lines_at.join([])
+test "a negative limit panics" {
+  sim.allow_panics(1)
+  folding = each(Folding.all)
+  (max_block, min_count) = each((-1, 2), (9, -1))
+  expect tasks.isolated(() => match folding {
+    :exact => fold([1, 1, 1], n => n, max_block, min_count).size
+    :loose => fold_loosely([1, 1, 1], n => n, max_block, min_count).size
+  }) fails tasks.StopReport { reason: :panic, .. }
 }

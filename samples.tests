@@ -2,6 +2,8 @@
 
 import random { Rng }
 
+pub type Folding = exact | loose
+
 pub type SmallLimit = Int where 0 <= it <= 5
 
 // In a word, each letter is an item, and a capital is important.
