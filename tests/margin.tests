@@ -1,24 +1,10 @@
 // Renders exact and loose outlines with a margin of the caller's choosing.
 
-import random
 import refold { fold, fold_loosely }
 import sim
 import tasks
-import ../samples { all_words, looping_word }
-
-type Folding = exact | loose
-
-fn is_important(item: Str) -> Bool { item == "E" or item.contains("ERROR") }
-
-// Each item is its own key and label.
-fn rendered(folding: Folding, items: [Str], margin: Str) -> Text {
-  match folding {
-    :exact => fold(items, item => item, 20, 2, is_important).render(at => items[at], margin)
-    :loose => fold_loosely(items, item => item, 20, 2, is_important).render(at => items[at], margin)
-  }
-}
-
-fn words(text: Str) -> List<Str> { text.words().list() }
+import ../samples { Folding, all_words }
+import ./labels { Label, Margin, after_retries, items_from, rendered, words }
 
 const retries = "start connect wait wait wait connect wait wait wait done"
 
@@ -140,14 +126,6 @@ test "a blank line that's escaped ends the fold, and so does any other control c
     == "3 times:\n  a\n{control}\n  b\n"
 }
 
-const red = "\u{1b}[31m"
-
-// What's written for some labels that come straight after a block.
-fn after_retries(labels: [Str], margin: Str) -> Text {
-  text = rendered(each(Folding.all), words("retry retry retry") + labels, margin)
-  text.strip_prefix("3 times:\n{margin}retry\n") else panic("the block is missing")
-}
-
 test "text that only resembles a margin or a count isn't escaped" {
   expect after_retries(["\tERROR disk full"], "    ") == "\tERROR disk full\n"
   expect rendered(each(Folding.all), ["start", "    3 times:", "        b"], "    ")
@@ -157,74 +135,6 @@ test "text that only resembles a margin or a count isn't escaped" {
 test "an escaped line can look like a label that begins with a backslash" {
   expect after_retries([each("    b", "\\    b")], "    ") == "\\    b\n"
 }
-
-test "a bar behind a color code gets its backslash" {
-  expect after_retries(["{red}| ERROR disk full"], "| ") == "\\{red}| ERROR disk full\n"
-  expect after_retries(["{red}ERROR disk full"], "| ") == "{red}ERROR disk full\n"
-  expect after_retries(["a", "\\{red}\\| b"], "| ") == "a\n\\\\{red}\\| b\n"
-}
-
-test "a color code doesn't hide a margin, a count or a blank line" {
-  expect after_retries(["{red}    ERROR disk full"], "    ") == "\\{red}    ERROR disk full\n"
-  expect rendered(each(Folding.all), ["{red}3 times:", "    b"], "    ")
-    == "{red}3 times:\n\\    b\n"
-  expect after_retries([red, "    b"], "    ") == "{red}\n\\    b\n"
-}
-
-test "a margin is compared without its color codes" {
-  expect after_retries(["│ b"], "{red}│ ") == "\\│ b\n"
-  expect after_retries(["\\b"], "{red}\\") == " \\b\n"
-}
-
-test "a margin of nothing but color codes goes by its exact text" {
-  expect after_retries(["{red}b"], red) == "\\{red}b\n"
-  expect after_retries([red, "{red}b"], red) == "\\{red}\n{red}b\n"
-  label = each("b", "\u{1b}[1m{red}b")
-  expect after_retries([label], red) == "{label}\n"
-}
-
-test "a line that begins with the margin's exact text is escaped, even if that ends inside a code" {
-  expect after_retries([">{red}b"], ">\u{1b}[3") == "\\>{red}b\n"
-}
-
-test "a color code has any digits, semicolons and colons" {
-  code = each("\u{1b}[m", "\u{1b}[1;31m", "\u{1b}[38:5:196m", "{red}{red}")
-  expect after_retries(["{code}| b"], "| ") == "\\{code}| b\n"
-}
-
-test "nothing else is taken for a color code" {
-  other = each(
-    "\u{1b}",
-    "\u{1b}[",
-    "\u{1b}[31",
-    "\u{1b}[2K",
-    "\u{1b}[?1m",
-    "\u{1b}m",
-    "[31m",
-    "\u{1b}[{red}m",
-    "\u{1b}é",
-  )
-  expect after_retries(["{other}| b"], "| ") == "{other}| b\n"
-}
-
-// What margins and labels are made of: all that `render` writes itself, and some that it doesn't.
-table Piece       | text: Str {
-  bar             | "|"
-  space           | " "
-  backslash       | "\\"
-  digit           | "2"
-  count           | "2 times:"
-  range           | "1 to 2 times:"
-  box_line        | "│"
-  tab             | "\t"
-  carriage_return | "\r"
-}
-
-type Margin = List<Piece> where 1 <= it.size <= 2
-
-// A piece that's none stands for the margin.
-type Line = List<Piece?> where it.size <= 3
-type Label = List<Line> where 1 <= it.size <= 3
 
 fn reads_as_count(line: Str) -> Bool {
   match line.trim_prefix("\\").split(' ').list() {
@@ -272,16 +182,6 @@ fn expect_like_bars(folding: Folding, items: [Str], margin: Str) {
   }
 }
 
-// Loops of items that have these labels.
-fn items_from(seed: u32, labels: [Label], margin: Str) -> List<Text> {
-  texts = labels.map(label => {
-    label.map(line => line.map(piece => piece?.text else margin).join("") + "\n").join("")
-  })
-
-  var rng = random.new(seed)
-  looping_word(edit rng).bytes.map(letter => if letter == 'A' { "E" } else { texts[letter - 'a'] })
-}
-
 test "only the margin changes, except where a line would seem to be in the wrong fold" (
   seed: u32,
   pieces: Margin,
@@ -301,39 +201,5 @@ test "no three lines after a block or a count seem to be in the wrong fold" {
     round = words("a a a") + word.bytes.map(digit => kinds[digit - '0'][..])
     expect_like_bars(folding, round + words("b c b c"), margin)
     expect_like_bars(folding, round.repeat(2), margin)
-  }
-}
-
-const reset = "\u{1b}[m"
-
-// Scatters color codes through a text, in the same way each time that it's given the same seed.
-fn painted(text: Str, seed: u32) -> Text {
-  var rng = random.new(Int(seed) + text.size), colored = ""
-  for character in text.chars {
-    while rng.below(3) == 0 {
-      colored.add(if rng.below(2) == 0 { red } else { reset })
-    }
-
-    colored.push_char(character)
-  }
-
-  colored
-}
-
-test "a terminal shows the same characters, wherever the labels and the margin have color codes" (
-  seed: u32,
-  pieces: Margin,
-  labels: [Label; 4],
-) {
-  for margin in ["| ", pieces.map(piece => piece.text).join("")] {
-    items = items_from(seed, labels, margin)
-    colored = items.map(item => if is_important(item) { item } else { painted(item, seed) })
-    for folding in Folding.all {
-      expected = rendered(folding, items.map(item => item[..]), margin)
-      for colored_margin in [margin, painted(margin, seed), "{red}{margin}{reset}"] {
-        text = rendered(folding, colored.map(item => item[..]), colored_margin)
-        expect text.replace(red, "").replace(reset, "") == expected
-      }
-    }
   }
 }
