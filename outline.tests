@@ -168,46 +168,3 @@ test "a long word folds as the model says" (steps: Steps, max_block: u8, min_cou
 test "a Fibonacci word, whose repeats overlap at every scale, folds as the model says" {
   expect_like_model(fibonacci_word(300), each(3, 20, 999), each(2, 3))
 }
-
-test "an outline is rendered with a margin for each block" {
-  word = "xbaaacbaaacy"
-  expect fold_word(word).render(at => "{word[at..at + 1]}{at}")
-    == "x0\n2 times:\n| b1\n| 3 times:\n| | a2\n| c5\ny11\n"
-  expect fold_word("").render(_ => "unused") == ""
-}
-
-test "a label keeps its margin, however many lines it has" {
-  result = fold_word("aaa")
-  expect result.render(_ => "") == "3 times:\n| \n"
-  expect result.render(_ => "one\n") == "3 times:\n| one\n"
-  expect result.render(_ => "one\ntwo") == "3 times:\n| one\n| two\n"
-}
-
-test "an important line that begins with a bar isn't shown in the fold above it" {
-  log = ["retry", "retry", "retry", "| ValueError: disk full"]
-  result = fold(log, line => line, 9, is_important: line => line.contains("Error"))
-  expect result.render(at => log[at]) == "3 times:\n| retry\n\\| ValueError: disk full\n"
-}
-
-// What a label's lines are made of: all that `render` writes itself, and something that it doesn't.
-table Piece | text: Str {
-  bar       | "|"
-  margin    | "| "
-  space     | " "
-  backslash | "\\"
-  count     | "2 times:"
-  letter    | "x"
-}
-
-type Line = List<Piece> where it.size <= 3
-type Label = List<Line> where 1 <= it.size <= 3
-
-test "an outline reads back, whatever its labels say" (steps: Steps, labels: [Label; 3]) {
-  word = grown_word(steps)
-  lines_at = word.lower_ascii().bytes.map(letter => {
-    labels[letter - 'a'].map(line => line.map(piece => piece.text).join(""))
-  })
-
-  text = fold_word(word).render(at => lines_at[at].join("\n") + "\n")
-  expect read_out(text.lines()) == lines_at.join([])
-}

@@ -30,6 +30,7 @@ pub table Piece   | text: Str {
   digit           | "2"
   count           | "2 times:"
   range           | "1 to 2 times:"
+  letter          | "x"
   box_line        | "│"
   tab             | "\t"
   carriage_return | "\r"
@@ -41,11 +42,13 @@ pub type Margin = List<Piece> where 1 <= it.size <= 2
 pub type Line = List<Piece?> where it.size <= 3
 pub type Label = List<Line> where 1 <= it.size <= 3
 
+pub fn text_of(line: Line, margin: Str) -> Text {
+  line.map(piece => piece?.text else margin).join("")
+}
+
 // Loops of items that have these labels.
 pub fn items_from(seed: u32, labels: [Label], margin: Str) -> List<Text> {
-  texts = labels.map(label => {
-    label.map(line => line.map(piece => piece?.text else margin).join("") + "\n").join("")
-  })
+  texts = labels.map(label => label.map(line => text_of(line, margin) + "\n").join(""))
 
   var rng = random.new(seed)
   looping_word(edit rng).bytes.map(letter => if letter == 'A' { "E" } else { texts[letter - 'a'] })
