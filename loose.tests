@@ -124,9 +124,52 @@ test "a view doesn't open a round that belongs to a later run" {
   expect tasks.isolated(() => waits.round(1).size) fails tasks.StopReport { reason: :panic, .. }
 }
 
+// Step 3: writing blocks out again. rounds.tests has steps 1 and 2.
+
 test "each copy of a block that's written out has its inner blocks judged on their own" {
   expect folded("xawbawwwbxawbawwwwbxawbawb", 20, 3) == "3(xawba1-4(w)b)"
 }
+
+// Step 4: blocks whose lines repeat.
+
+// Puts a word inside a loose block, where the exact outline can't take its place.
+fn in_loose_rounds(word: Str) -> Text { "x{word}wwwx{word}wx{word}ww" }
+
+test "a block whose lines repeat becomes a block of fewer lines" {
+  word = in_loose_rounds("bcacababc".repeat(6) + "b")
+  expect folded(word, 20, 3) == "3(x6(bcacababc)b1-3(w))"
+  expect fold_word(word, 20, 3).positions_of(1)[..7] == [1, 10, 19, 28, 37, 46, 60]
+}
+
+// Six copies of `b c a c a b a b c` match two at a time. This has the first `a` of each repeated.
+fn stuttering(counts: [Size]) -> Text {
+  counts.map(count => "bc{"a".repeat(count)}cababc").join("") + "b"
+}
+
+test "repeated lines have their inner blocks merged, if their ranges are the same" {
+  word = stuttering([1, 3, 2, 1, 3, 3])
+  expect folded(word, 20, 3) == "6(bc1-3(a)cababc)b"
+  expect starts_and_counts(block_in(block_in(fold_word(word, 20, 3).entries, 0).body, 2))
+    == [(2, 1), (11, 3), (22, 2), (32, 1), (41, 3), (52, 3)]
+  expect folded(stuttering([1, 3, 2, 2, 3, 3]), 20, 3) == "3(bc1-3(a)cababcbc2-3(a)cababc)b"
+  expect folded(stuttering([1, 2, 2, 1, 3, 2]), 20, 3) == "3(bc1-3(a)cababcbc1-2(a)cababc)b"
+}
+
+test "blocks whose lines may repeat fold as the model says" (counts: [SmallLimit; 6]) {
+  word = stuttering(counts.map(count => Size(1 + count % 3)))
+  expect_like_model(word, 20, each(3, 4))
+}
+
+test "inner blocks whose lines may repeat fold as the model says" (counts: [SmallLimit; 6]) {
+  word = in_loose_rounds(stuttering(counts.map(count => Size(1 + count % 3))))
+  expect_like_model(word, 20, 3)
+}
+
+// Step 5: choosing between loose lines and exact ones.
+
+// An important item, and then a part that keeps its loose lines. That mustn't sway the choice for
+// the parts before it.
+const loose_ending = "Exwwwtxwtxwwt"
 
 test "a runaway repeat is folded, even beside a loop that only folds loosely" {
   var word = "ababcbcac".repeat(900)
@@ -137,7 +180,7 @@ test "a runaway repeat is folded, even beside a loop that only folds loosely" {
 }
 
 test "exact and loose parts are both tied to their original positions" {
-  word = "ababcbcac".repeat(4) + "Exwwwtxwtxwwt"
+  word = "ababcbcac".repeat(4) + loose_ending
   expect folded(word) == "4(2(ab)cbcac)E3(x1-3(w)t)"
   expect fold_word(word).positions_of(0) == [0, 2, 9, 11, 18, 20, 27, 29]
   expect fold_word(word).positions_of(38) == [38, 39, 40, 43, 46, 47]
@@ -146,9 +189,6 @@ test "exact and loose parts are both tied to their original positions" {
 test "a part that's a tie takes the exact lines" {
   expect folded("aababxwwwtxwtxwwt") == "a2(ab)3(x1-3(w)t)"
 }
-
-// Puts a word inside a loose block, where the exact outline can't take its place.
-fn in_loose_rounds(word: Str) -> Text { "x{word}wwwx{word}wx{word}ww" }
 
 test "exact lines aren't chosen inside a loose block, even if they're fewer" {
   expect folded("abaabaaba") == "3(aba)"
@@ -164,31 +204,18 @@ test "an item counts as one line, so tall labels can make the loose text the lon
   expect (exact.count("\n"), loose.count("\n")) == (10, 11)
 }
 
-test "a block whose lines repeat becomes a block of fewer lines" {
-  word = in_loose_rounds("bcacababc".repeat(6) + "b")
-  expect folded(word, 20, 3) == "3(x6(bcacababc)b1-3(w))"
-  expect fold_word(word, 20, 3).positions_of(1)[..7] == [1, 10, 19, 28, 37, 46, 60]
-}
-
-test "such a block has the same lines when it's outermost" {
-  word = "bcacababc".repeat(6) + "bExwwwtxwtxwwt"
+test "a tied part takes the exact lines, even before a part that stays loose" {
+  word = "bcacababc".repeat(6) + "b" + loose_ending
   expect folded(word, 20, 3) == "6(bcacababc)bE3(x1-3(w)t)"
   expect fold_word(word, 20, 3).positions_of(0) == [0, 9, 18, 27, 36, 45]
 }
 
-// Six copies of `b c a c a b a b c` match two at a time. This has the first `a` of each repeated.
-fn stuttering(counts: [Size]) -> Text {
-  counts.map(count => "bc{"a".repeat(count)}cababc").join("") + "b"
+test "the parts before a loose one are chosen as the model says" (counts: [SmallLimit; 6]) {
+  word = stuttering(counts.map(count => Size(1 + count % 3))) + loose_ending
+  expect_like_model(word, 20, each(3, 4))
 }
 
-test "the copies in such a block have their inner blocks merged, if their ranges are the same" {
-  word = stuttering([1, 3, 2, 1, 3, 3])
-  expect folded(word, 20, 3) == "6(bc1-3(a)cababc)b"
-  expect starts_and_counts(block_in(block_in(fold_word(word, 20, 3).entries, 0).body, 2))
-    == [(2, 1), (11, 3), (22, 2), (32, 1), (41, 3), (52, 3)]
-  expect folded(stuttering([1, 3, 2, 2, 3, 3]), 20, 3) == "3(bc1-3(a)cababcbc2-3(a)cababc)b"
-  expect folded(stuttering([1, 2, 2, 1, 3, 2]), 20, 3) == "3(bc1-3(a)cababcbc1-2(a)cababc)b"
-}
+// All five steps, against the model and the rules.
 
 // The entries with all that each stands for, as the model has them.
 fn as_lines(result: LooseOutline, entries: [LooseEntry]) -> List<Line> {
@@ -310,16 +337,6 @@ test "loops whose counts vary fold as the model says" (seed: u32) {
     expect_like_model(looping_word(edit rng), 99, min_count)
     expect_like_model(looping_word(edit rng), rng.below(8), min_count)
   }
-}
-
-test "blocks whose lines may repeat fold as the model says" (counts: [SmallLimit; 6]) {
-  word = stuttering(counts.map(count => Size(1 + count % 3))) + "Exwwwtxwtxwwt"
-  expect_like_model(word, 20, each(3, 4))
-}
-
-test "such blocks fold as the model says inside another" (counts: [SmallLimit; 6]) {
-  word = in_loose_rounds(stuttering(counts.map(count => Size(1 + count % 3))))
-  expect_like_model(word, 20, 3)
 }
 
 test "a Fibonacci word, whose repeats overlap at every scale, folds as the model says" {
