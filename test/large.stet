@@ -57,26 +57,37 @@ pub fn fold_shape(shape: Shape, size: Size) -> Size {
   refold.fold(items_of(shape, size), item => item, max_block: size).size
 }
 
+// Checks what either kind of outline gives for some items, and prints how long they took to fold.
+pub fn check_outline(
+  name: Str,
+  items: [Int],
+  elapsed: Duration,
+  expansion: [Size],
+  on_first_line: [Size],
+  render: fn(Str) -> Text,
+) {
+  if expansion.map(at => items[at]) != items { panic("{name} expands wrongly") }
+
+  // The proofs leave out the stack, and the first line is where blocks nest deepest.
+  if on_first_line.size != expansion.count(line => line == 0) {
+    panic("{name} has the wrong positions")
+  }
+
+  text = render("| ")
+  if render("│ ") != text.replace("| ", "│ ") { panic("{name} has the wrong margins") }
+
+  lines = text.count("\n")
+  Console.print("{name}: {items.size} items in {lines} lines, {elapsed.ms()} ms")
+}
+
 fn main() {
   for shape in Shape.all {
     items = items_of(shape, 1_000_000)
     began = Clock.monotonic()
     outline = refold.fold(items, item => item, max_block: items.size)
     elapsed = Clock.monotonic() - began
-    shown = outline.expand()
-    if shown.map(at => items[at]) != items { panic("{shape.name} expands wrongly") }
-
-    // The proofs leave out the stack, and the first line is where blocks nest deepest.
-    if outline.positions_of(0).size != shown.count(line => line == 0) {
-      panic("{shape.name} has the wrong positions")
-    }
-
-    text = outline.render(at => "{items[at]}")
-    if outline.render(at => "{items[at]}", margin: "│ ") != text.replace("| ", "│ ") {
-      panic("{shape.name} has the wrong margins")
-    }
-
-    lines = text.count("\n")
-    Console.print("{shape.name}: {items.size} items in {lines} lines, {elapsed.ms()} ms")
+    check_outline(shape.name, items, elapsed, outline.expand(), outline.positions_of(0), margin => {
+      outline.render(at => "{items[at]}", margin)
+    })
   }
 }

@@ -3,7 +3,7 @@
 
 import random
 import refold { EntryView, LooseOutline }
-import ./large
+import ./large { check_outline }
 
 pub type Shape = waits | nested_waits | interrupted | branching
 
@@ -108,21 +108,11 @@ pub fn check(name: Str, items: [Int]) {
   began = Clock.monotonic()
   outline = refold.fold_loosely(items, item => item, max_block: items.size)
   elapsed = Clock.monotonic() - began
-  shown = outline.expand()
-  if shown.map(at => items[at]) != items { panic("{name} expands wrongly") }
-  if outline.positions_of(0).size != shown.count(line => line == 0) {
-    panic("{name} has the wrong positions")
-  }
-
   if last_item(outline) != items.size - 1 { panic("{name} opens wrongly") }
   if open_all(outline.views(), 0) != items.size { panic("{name} doesn't open to every item") }
-  text = outline.render(at => "{items[at]}")
-  if outline.render(at => "{items[at]}", margin: "│ ") != text.replace("| ", "│ ") {
-    panic("{name} has the wrong margins")
-  }
-
-  lines = text.count("\n")
-  Console.print("{name}: {items.size} items in {lines} lines, {elapsed.ms()} ms")
+  check_outline(name, items, elapsed, outline.expand(), outline.positions_of(0), margin => {
+    outline.render(at => "{items[at]}", margin)
+  })
 }
 
 // Opens the last round of the last block, all the way down.

@@ -2,6 +2,7 @@
 # Holds the cost of opening every round to that of folding, by the work and the memory that
 # `stet eval` counts.
 set -eu
+. test/shapes.sh
 
 # Fails if opening every round adds over a quarter to what folding some items takes.
 compare() {
@@ -17,9 +18,8 @@ compare() {
 
 # Compares each shape of a type, given the function that makes their items.
 compare_all() {
-  shapes=$(stet eval test/large_loose.stet "$1.all.map(shape => shape.name).join(\" \")")
-  shapes=${shapes##*=> \"}
-  for shape in ${shapes%\"}; do compare "$2(:$shape, 50000)" || status=1; done
+  shapes=$(shape_names test/large_loose.stet "$1")
+  for shape in $shapes; do compare "$2(:$shape, 50000)" || status=1; done
 }
 
 status=0

@@ -2,6 +2,7 @@
 # Holds `fold` to O(n log n), and `fold_loosely` on loops whose counts vary, by the work that
 # `stet eval` counts. Unlike a time, that's the same on every run.
 set -eu
+. test/shapes.sh
 
 # Fails if a shape takes over a tenth more work for each n log n at one size than at a smaller one.
 compare() {
@@ -20,7 +21,6 @@ compare test/large.stet late_difference 110878 110880
 
 # Half of each size has more divisors than any smaller number.
 for file in test/large.stet test/large_loose.stet; do
-  shapes=$(stet eval $file 'Shape.all.map(shape => shape.name).join(" ")')
-  shapes=${shapes##*=> \"}
-  for shape in ${shapes%\"}; do compare $file "$shape" 1440 1441440; done
+  shapes=$(shape_names $file Shape)
+  for shape in $shapes; do compare $file "$shape" 1440 1441440; done
 done
