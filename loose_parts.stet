@@ -16,8 +16,6 @@ pub fn shorter_parts(take loose: List<LooseEntry>, exact: [Entry]) -> List<Loose
   proof outline.tiles_are_in_order(exact, 0, size)
   var chosen = List<LooseEntry>(), part = List<LooseEntry>(), from = 0, to = 0
   for done, entry in take loose {
-    invariant 0 <= from <= to <= exact.size
-
     // The parts before `exact[from]` are settled, and the next one has no cut in it so far.
     invariant is_chosen(chosen, exact[..from], 0, exact_prefix_end(exact, from))
     invariant is_open_part(part, exact, from, to, loose_prefix_end(old loose, done))

@@ -82,6 +82,8 @@ fn Search.add_streaks_across(edit self, low: Size, middle: Size, high: Size) {
 
     start = middle - behind_right[right_reach - unit]
     streak = Streak { start, end: middle + unit + ahead.overlaps[unit], unit }
+
+    // The match behind the middle was made on the reversed ids.
     proof match_behind(
       @ids,
       @reversed,

@@ -70,8 +70,6 @@ proof fn exact_part_is_chosen(part: [LooseEntry], exact: [Entry], start: Int, en
     if i <= k and j <= l and is_cut(part, exact, i, j) and is_cut(part, exact, k, l) {
       spec_loose_lines(part[i..k]) <= spec_exact_lines(exact[j..l])
     }
-  } by {
-    prove i == j and k == l
   }
 }
 
@@ -134,9 +132,10 @@ internal proof fn whole_is_no_longer(loose: loose_outline.LooseOutline, exact: o
   require loose.size == exact.size, is_nowhere_longer(loose.entries, exact.entries)
   claim spec_loose_lines(loose.entries) <= spec_exact_lines(exact.entries)
 
-  loose.is_tiled()
   loose_outline.tiles_stay_inside(loose.entries, 0, loose.size)
   outline.tiles_are_in_order(exact.entries, 0, exact.size)
+
+  // So the whole list lies between two cuts.
   prove is_cut(loose.entries, exact.entries, 0, 0)
   prove is_cut(loose.entries, exact.entries, loose.entries.size, exact.entries.size)
 }
